@@ -1,0 +1,124 @@
+// A simulated block device and its metadata, which are all that a server keeps through a crash.
+//
+// Each update is atomic and durable, and the power can fail after any one of them. So the order of
+// a server's updates matters, as it does on a real disk.
+import ./history { Generation }
+import ./volume { Block, Content, Count, Geometry, Region, Side, Write }
+
+pub data PowerCut {}
+
+pub type Disk {
+  pub readonly geometry: Geometry,
+  pub readonly blocks: List<Content>,
+  // Oldest first. It reaches back to the last generation that the peer is known to have had.
+  pub readonly history: List<Generation>,
+  // The current generation was begun without the peer, which is therefore outdated.
+  pub readonly is_alone: Bool = false,
+  pub readonly is_outdated: Bool = false,
+  // The blocks that may differ from the peer's.
+  pub readonly marks: Set<Block> = Set(),
+  // The regions where a mirrored write may be under way, oldest first.
+  pub readonly journal: List<Region> = [],
+  updates_until_power_cut: Count? = none,
+}
+
+// One half of a new volume.
+pub fn Disk.new(geometry: Geometry) -> Disk {
+  first = Generation { volume: :ours, number: 0, author: :a }
+  Disk { geometry, blocks: List.filled(geometry.blocks, Content.empty), history: [first] }
+}
+
+pub fn Disk.generation(self) -> Generation? { @history.last() }
+
+pub fn Disk.fail_power_after(edit self, updates: Count?) { @updates_until_power_cut = updates }
+
+fn Disk.end_update(edit self) {
+  left = @updates_until_power_cut else return
+  @updates_until_power_cut = Count.of(left - 1)
+  if left == 1 { fail PowerCut {} }
+}
+
+// Whether the next resynchronization would copy this block, even after a crash.
+pub fn Disk.is_covered(self, block: Block) -> Bool {
+  @marks.has(block) or @journal.has(@geometry.region_of(block))
+}
+
+// Stores a client's write, before the peer has it.
+pub fn Disk.write(edit self, write: Write) {
+  proved require @is_covered(write.block)
+
+  @blocks[write.block] = :written(write)
+  @end_update()
+}
+
+// Stores what the peer has already.
+pub fn Disk.store(edit self, block: Block, take content: Content) {
+  @blocks[block] = content
+  @end_update()
+}
+
+// Marks that are set already cost no update.
+pub fn Disk.mark(edit self, blocks: [Block]) {
+  claim every block in blocks { @marks.has(block) }
+
+  if blocks.all(block => @marks.has(block)) { return }
+  @marks.extend(blocks)
+  @end_update()
+}
+
+pub fn Disk.unmark(edit self, block: Block) {
+  if @marks.swap_remove(block) { @end_update() }
+}
+
+pub fn Disk.marked_blocks(self) -> List<Block> { @marks.keys().sorted() }
+
+pub fn Disk.activate(edit self, region: Region, retiring: Region?) {
+  @journal.retain(active => active != retiring)
+  @journal.push(region)
+  @end_update()
+}
+
+pub fn Disk.journaled_blocks(self) -> List<Block> {
+  @journal.sorted().flat_map(region => @geometry.blocks_in(region))
+}
+
+pub fn Disk.clear_journal(edit self) {
+  if @journal.is_empty() { return }
+  @journal.clear()
+  @end_update()
+}
+
+pub fn Disk.outdate(edit self) {
+  if @is_outdated { return }
+  @is_outdated = true
+  @end_update()
+}
+
+fn Disk.next_generation(self, author: Side) -> Generation {
+  current = @generation() else panic("a blank disk is outdated, so it never begins a generation")
+  Generation { volume: current.volume, number: current.number + 1, author }
+}
+
+pub fn Disk.begin_alone(edit self, author: Side) {
+  @history.push(@next_generation(author))
+  @is_alone = true
+  @end_update()
+}
+
+// Ends a resynchronization at its source. The peer is in `peer_generation`, and never goes back,
+// so older generations are dropped.
+pub fn Disk.begin_shared(edit self, author: Side, peer_generation: Generation?) {
+  next = @next_generation(author)
+  if peer_generation is some(oldest) { @history.retain(past => past.number >= oldest.number) }
+  @history.push(next)
+  @is_alone = false
+  @end_update()
+}
+
+// Ends a resynchronization at its target.
+pub fn Disk.adopt(edit self, take history: List<Generation>) {
+  @history = history
+  @is_alone = false
+  @is_outdated = false
+  @end_update()
+}
