@@ -1,0 +1,144 @@
+// A simulated network of three machines, with a connection like TCP's between each pair.
+//
+// Messages on a connection arrive in order. When it breaks, those on their way may be lost, and
+// each end finds out in its own time. A new connection opens as soon as one can.
+import ./volume { Side }
+
+pub table Node | side: Side? {
+  a            | :a
+  b            | :b
+  t            | none
+}
+
+pub fn node_of(side: Side) -> Node {
+  if side is :a { :a } else { :b }
+}
+
+pub data Route { from: Node, to: Node } where from != to
+
+pub fn Route.reversed(self) -> Route { Route { from: @to, to: @from } }
+
+pub const routes: List<Route> = [
+  Route { from: :a, to: :b },
+  Route { from: :b, to: :a },
+  Route { from: :a, to: :t },
+  Route { from: :b, to: :t },
+  Route { from: :t, to: :a },
+  Route { from: :t, to: :b },
+]
+
+// A machine learns that a connection has opened or closed in order with its messages.
+pub type Packet<M> = opened | message(M) | closed
+
+// One direction between two machines.
+type Channel<M> {
+  packets: Deque<Packet<M>> = Deque(),
+  notices: Size = 0,         // How many of the packets are `opened` or `closed`.
+  looks_open: Bool = false,  // What the receiver believes.
+}
+
+fn Channel.notify(edit self, take notice: Packet<M>) {
+  @packets.push_back(notice)
+  @notices += 1
+}
+
+// Loses everything on its way. A receiver that knew of a connection will learn that it closed.
+fn Channel.sever(edit self) {
+  self = Channel { looks_open: @looks_open }
+  if @looks_open { @notify(:closed) }
+}
+
+type Cable = idle | connected | cut
+
+pub type Network<M> { channels: List<Channel<M>>, cables: [Cable; 3], is_up: [Bool; 3] }
+
+// A cable is numbered by the machine that isn't on it.
+fn Route.cable(self) -> Size { 3 - Int(@from) - Int(@to) }
+
+fn Route.channel(self) -> Size {
+  2 * @cable() + if Int(@from) < Int(@to) { 0 } else { 1 }
+}
+
+// Every machine is up, and is about to learn of its connections.
+pub fn Network.new() -> Network<M> {
+  channels = List.filled_by(routes.size, _ => Channel<M> {})
+  var network = Network { channels, cables: [Cable.idle; 3], is_up: [true; 3] }
+  network.connect()
+  network
+}
+
+pub fn Network.is_running(self, node: Node) -> Bool { @is_up[Int(node)] }
+
+pub fn Network.is_cut(self, route: Route) -> Bool { @cables[route.cable()] is :cut }
+
+pub fn Network.waiting(self, route: Route) -> Size { @channels[route.channel()].packets.size }
+
+pub fn Network.is_quiet(self) -> Bool { @channels.all(channel => channel.packets.is_empty()) }
+
+// A message is lost if its sender hasn't yet learned that the connection it has in mind is gone.
+pub fn Network.send(edit self, route: Route, take message: M) {
+  if @cables[route.cable()] is :connected and @channels[route.reversed().channel()].notices == 0 {
+    @channels[route.channel()].packets.push_back(:message(message))
+  }
+}
+
+pub fn Network.receive(edit self, route: Route) -> Packet<M>? {
+  edit channel = @channels[route.channel()]
+  packet = try channel.packets.pop_front()
+  if packet is not :message(_) {
+    channel.notices -= 1
+    channel.looks_open = packet is :opened
+  }
+
+  packet
+}
+
+fn Network.connect(edit self) {
+  for route in routes {
+    if @cables[route.cable()] is :idle and @is_running(route.from) and @is_running(route.to) {
+      @cables[route.cable()] = :connected
+      @channels[route.channel()].notify(:opened)
+      @channels[route.reversed().channel()].notify(:opened)
+    }
+  }
+}
+
+// `route.from` lets go of the connection, and hears nothing more on it. What it sent still arrives.
+fn Network.hang_up(edit self, route: Route) {
+  @channels[route.reversed().channel()].sever()
+  if @cables[route.cable()] is :connected {
+    @cables[route.cable()] = :idle
+    @channels[route.channel()].notify(:closed)
+  }
+}
+
+pub fn Network.time_out(edit self, route: Route) {
+  @hang_up(route)
+  @connect()
+}
+
+pub fn Network.cut(edit self, route: Route) {
+  @channels[route.channel()].sever()
+  @channels[route.reversed().channel()].sever()
+  @cables[route.cable()] = :cut
+}
+
+pub fn Network.heal(edit self, route: Route) {
+  if @is_cut(route) { @cables[route.cable()] = :idle }
+  @connect()
+}
+
+pub fn Network.stop(edit self, node: Node) {
+  @is_up[Int(node)] = false
+  for route in routes {
+    if route.from == node {
+      @hang_up(route)
+      @channels[route.reversed().channel()] = Channel {}
+    }
+  }
+}
+
+pub fn Network.start(edit self, node: Node) {
+  @is_up[Int(node)] = true
+  @connect()
+}
