@@ -94,7 +94,7 @@ pub fn Disk.outdate(edit self) {
   @end_update()
 }
 
-fn Disk.next_generation(self, author: Side) -> Generation {
+pub fn Disk.next_generation(self, author: Side) -> Generation {
   current = @generation() else panic("a blank disk is outdated, so it never begins a generation")
   Generation { volume: current.volume, number: current.number + 1, author }
 }

@@ -1,0 +1,126 @@
+// The three machines on their network, and the steps that a script can take with them.
+import ./decisions { Decision, Entry, Mishap }
+import ./disk { Disk, PowerCut }
+import ./messages { Message }
+import ./network { Network, Node, Packet, Route, node_of, routes }
+import ./server { Input, Outbox, Server }
+import ./volume { Count, Geometry, Side }
+
+pub type Step =
+  | crash(Node)
+  | crash_after(Side, updates: Count)
+  | restart(Node)
+  | cut(Route)
+  | heal(Route)
+  | time_out(Route)
+  | hold
+  | release
+  | deliver(Route, packets: Count)
+
+pub type Cluster {
+  pub readonly a: Server,
+  pub readonly b: Server,
+  pub readonly network: Network<Message>,
+  // While the network is held, a packet only moves when a step delivers it.
+  pub readonly is_held: Bool = false,
+}
+
+// The machines have just started, and nothing has been delivered yet.
+fn Cluster.with_disks(take a: Disk, take b: Disk) -> Cluster {
+  Cluster { a: Server.new(:a, a), b: Server.new(:b, b), network: Network<Message>.new() }
+}
+
+// A new volume, whose servers have met and are both secondaries.
+pub fn Cluster.new(geometry: Geometry) -> Cluster {
+  var cluster = Cluster.with_disks(Disk.new(geometry), Disk.new(geometry))
+  _ = cluster.play(:release)
+  cluster
+}
+
+pub fn Cluster.server(self, side: Side) -> edit Server {
+  if side is :a { @a } else { @b }
+}
+
+// Takes the step, lets the network settle unless it's held, and returns what was decided.
+pub fn Cluster.play(edit self, step: Step) -> List<Entry> {
+  var log = List<Entry>()
+  match step {
+    :crash(node) => if @check_running(node, edit log) { @crash(node, :crashed, edit log) }
+    :crash_after(side, updates) => @server(side).fail_power_after(updates)
+    :restart(node) => @restart(node, edit log)
+    :cut(route) => @network.cut(route)
+    :heal(route) => @network.heal(route)
+    :time_out(route) => @network.time_out(route)
+    :hold => @is_held = true
+    :release => @is_held = false
+    :deliver(route, packets) => @deliver_some(route, packets, edit log)
+  }
+
+  while not @is_held and not @network.is_quiet() {
+    for route in routes { _ = @deliver(route, edit log) }
+  }
+
+  log
+}
+
+fn ignore(node: Node, mishap: Mishap, edit log: List<Entry>) {
+  log.push(Entry { node, decision: :ignored(mishap) })
+}
+
+fn Cluster.check_running(self, node: Node, edit log: List<Entry>) -> Bool {
+  if not @network.is_running(node) { ignore(node, :down, edit log) }
+  @network.is_running(node)
+}
+
+fn Cluster.crash(edit self, node: Node, take decision: Decision, edit log: List<Entry>) {
+  log.push(Entry { node, decision })
+  @network.stop(node)
+  if node.side is some(side) { @server(side).crash() }
+}
+
+fn Cluster.restart(edit self, node: Node, edit log: List<Entry>) {
+  if @network.is_running(node) { return ignore(node, :running, edit log) }
+  log.push(Entry { node, decision: :restarted })
+  @network.start(node)
+}
+
+fn Cluster.deliver_some(edit self, route: Route, packets: Count, edit log: List<Entry>) {
+  for _ in 0..packets {
+    if not @deliver(route, edit log) { return ignore(route.to, :no_packet, edit log) }
+  }
+}
+
+// Returns false if there was nothing to deliver.
+fn Cluster.deliver(edit self, route: Route, edit log: List<Entry>) -> Bool {
+  packet = @network.receive(route) else return false
+  if route.from.side is not none and route.to.side is some(side) {
+    @run(side, from_peer(packet), edit log)
+  }
+
+  true
+}
+
+fn from_peer(take packet: Packet<Message>) -> Input {
+  match take packet {
+    :opened => :peer_opened
+    :closed => :peer_closed
+    :message(:peer(message)) => :from_peer(message)
+  }
+}
+
+// If the power fails, what the server sent before that is still on its way.
+fn Cluster.run(edit self, side: Side, input: Input, edit log: List<Entry>) {
+  var out = Outbox {}, has_power = true
+  @server(side).handle(input, edit out) catch PowerCut(_) { has_power = false }
+  @post(side, out, edit log)
+  if not has_power { @crash(node_of(side), :lost_power, edit log) }
+}
+
+fn Cluster.post(edit self, side: Side, take out: Outbox, edit log: List<Entry>) {
+  node = node_of(side)
+  Outbox { messages, decisions } = take out
+  for decision in take decisions { log.push(Entry { node, decision }) }
+  for message in take messages {
+    @network.send(Route { from: node, to: node_of(side.other()) }, message)
+  }
+}

@@ -1,0 +1,52 @@
+import ./volume { Block, Write }
+
+// A new disk on which these blocks have been written, and marked.
+fn disk_with(value: Str, blocks: [Block]) -> Disk {
+  var disk = Disk.new(Geometry { blocks: 6 })
+  disk.mark(blocks)
+  for block in blocks { disk.write(Write { id: 1, block, value }) }
+  disk
+}
+
+fn alone_on_b() -> Cluster {
+  var newer = disk_with("new", [1, 2])
+  newer.begin_alone(:b)
+  Cluster.with_disks(disk_with("old", [2, 4]), newer)
+}
+
+fn Cluster.lines(edit self, step: Step) -> ignorable List<Text> {
+  @play(step).map(entry => "{entry}")
+}
+
+test "a new cluster is in sync" {
+  cluster = Cluster.new(Geometry {})
+  expect cluster.a.link == :in_sync and cluster.b.link == :in_sync
+  expect cluster.a.disk == cluster.b.disk
+}
+
+test "the newer disk copies the blocks that either has marked" {
+  var cluster = alone_on_b()
+  expect cluster.lines(:release) == [
+    "b: chooses b as the source: its history continues the other's",
+    "a: chooses b as the source: its history continues the other's",
+    "a: records its disk as outdated",
+    "b: copies blocks 1-2, 4",
+    "a: receives block 1 = new",
+    "a: receives block 2 = new",
+    "a: receives block 4 = .",
+    "b: is in sync, in generation g2b",
+    "a: is in sync, in generation g2b",
+  ]
+  expect cluster.a.disk == cluster.b.disk
+}
+
+test "a copy resumes after a power cut at any disk update" {
+  side = each(Side.all)
+  var cluster = alone_on_b()
+  cluster.lines(:hold)
+  cluster.lines(:crash_after(side, each(1, 2, 3, 4, 5)))
+  expect cluster.lines(:release).has("{side.name}: loses power just after a disk update")
+  cluster.lines(:restart(node_of(side)))
+  expect cluster.a.disk == cluster.b.disk
+  expect cluster.a.disk.blocks.map(content => "{content}").join(" ") == ". new new . . ."
+}

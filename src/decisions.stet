@@ -1,0 +1,66 @@
+// What the machines decide, and the words that the command prints for it.
+import ./history { Generation, Ground, Obstacle }
+import ./network { Node }
+import ./volume { Block, Content, Side }
+
+pub type Decision =
+  | crashed
+  | lost_power
+  | restarted
+  | ignored(Mishap)
+  | lost_peer
+  | chose_source(Side, Ground)
+  | stopped(Obstacle)
+  | outdated
+  | copying(List<Block>)
+  | copied(Block, Content)
+  | resynchronized(Generation)
+
+// Why a step of a script did nothing.
+pub table Mishap | text: Str {
+  down           | "is down"
+  running        | "is running already"
+  no_packet      | "has nothing to receive from there"
+}
+
+pub data Entry { node: Node, decision: Decision }
+
+pub Entry is Shown {
+  fn text(self) -> Text { "{@node.name}: {describe(@decision)}" }
+}
+
+fn describe(decision: Decision) -> Text {
+  match decision {
+    :crashed => "crashes"
+    :lost_power => "loses power just after a disk update"
+    :restarted => "restarts"
+    :ignored(mishap) => "{mishap.text}, so nothing happens"
+    :lost_peer => "loses its peer"
+    :chose_source(source, ground) => "chooses {source.name} as the source: {ground.text}"
+    :stopped(obstacle) => "stops the copy for an operator: {obstacle.text}"
+    :outdated => "records its disk as outdated"
+    :copying(blocks) => "copies {list_blocks(blocks)}"
+    :copied(block, content) => "receives block {block} = {content}"
+    :resynchronized(generation) => "is in sync, in generation {generation}"
+  }
+}
+
+// Names sorted blocks, with each run as a range.
+pub fn list_blocks(blocks: [Block]) -> Text {
+  if blocks.is_empty() { return "no blocks" }
+  var runs = List<Text>(), first = blocks[0]
+  for at, block in blocks {
+    next = blocks.get(at + 1)
+    if next == block + 1 { continue }
+    runs.push(if first == block { "{block}" } else { "{first}-{block}" })
+    if next is some(start) { first = start }
+  }
+
+  "{if blocks.size == 1 { "block" } else { "blocks" }} {runs.join(", ")}"
+}
+
+test list_blocks {
+  []                 => "no blocks"
+  [4]                => "block 4"
+  [0, 1, 2, 5, 8, 9] => "blocks 0-2, 5, 8-9"
+}

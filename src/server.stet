@@ -1,0 +1,68 @@
+// The rules that each of the two servers follows. A server takes one input at a time, updates its
+// own disk, and leaves its messages and decisions in an outbox. No rule depends on a clock.
+//
+// The power can fail after any disk update, which ends the call with a PowerCut.
+part server/resync
+
+import ./decisions { Decision }
+import ./disk { Disk }
+import ./history { Generation, Obstacle, Summary }
+import ./messages { Message, PeerMessage }
+import ./volume { Block, Content, Count, Side }
+
+// How a server stands with its peer.
+pub type Link =
+  | apart
+  | comparing
+  | stopped(Obstacle)
+  | source(peer_generation: Generation?)
+  | target
+  | in_sync
+
+pub type Server {
+  pub readonly side: Side,
+  pub readonly disk: Disk,
+  pub readonly link: Link = :apart,
+}
+
+pub type Input = peer_opened | peer_closed | from_peer(PeerMessage)
+
+pub data Outbox { messages: List<Message> = [], decisions: List<Decision> = [] }
+
+fn Outbox.tell_peer(edit self, take message: PeerMessage) { @messages.push(:peer(message)) }
+
+fn Outbox.decide(edit self, take decision: Decision) { @decisions.push(decision) }
+
+pub fn Server.new(side: Side, take disk: Disk) -> Server { Server { side, disk } }
+
+pub fn Server.fail_power_after(edit self, updates: Count) { @disk.fail_power_after(updates) }
+
+// Forgets everything but the disk.
+pub fn Server.crash(edit self) {
+  @link = :apart
+  @disk.fail_power_after(none)
+}
+
+pub fn Server.handle(edit self, input: Input, edit out: Outbox) {
+  match input {
+    :peer_opened => @greet(edit out)
+    :peer_closed => @lose_peer(edit out)
+    :from_peer(message) => @hear_peer(message, edit out)
+  }
+}
+
+fn Server.hear_peer(edit self, message: PeerMessage, edit out: Outbox) {
+  match (@link, message) {
+    (:comparing, :hello(theirs)) => @compare(theirs, edit out)
+    (:source(_), :ready(marks)) => @start_copy(marks, edit out)
+    (:target, :block(block, content)) => @receive_block(block, content, edit out)
+    (:source(_), :block_stored(block)) => @confirm_block(block, edit out)
+    (:target, :finish(history)) => @adopt(history, edit out)
+    else => panic("a connection keeps its messages in order, so each suits the link's state")
+  }
+}
+
+fn Server.lose_peer(edit self, edit out: Outbox) {
+  out.decide(:lost_peer)
+  @link = :apart
+}

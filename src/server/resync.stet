@@ -1,0 +1,91 @@
+// What two servers do each time that they meet:
+//
+//   1. Each says hello, and both work out the same plan from the two summaries.
+//   2. The target records that it's outdated, and sends its marks.
+//   3. The source copies every block that either has marked.
+//   4. The source begins a shared generation, and the target adopts it.
+//
+// They do all four even with nothing to copy, since the new generation retires any vote that the
+// tiebreaker gave in the old one. Step 2 keeps the target from using such a vote meanwhile.
+part of server
+
+fn Server.summary(self) -> Summary {
+  Summary {
+    history: @disk.history,
+    is_outdated: @disk.is_outdated,
+    has_marks: not @disk.marks.is_empty(),
+  }
+}
+
+// Nothing in the summary may change until the peer's hello arrives, or the plans could differ.
+fn Server.greet(edit self, edit out: Outbox) {
+  @link = :comparing
+  out.tell_peer(:hello(@summary()))
+}
+
+fn Server.compare(edit self, theirs: Summary, edit out: Outbox) {
+  mine = @summary()
+  plan = if @side is :a { history.plan(mine, theirs) } else { history.plan(theirs, mine) }
+  match plan {
+    :stop(obstacle) => {
+      out.decide(:stopped(obstacle))
+      @link = :stopped(obstacle)
+    }
+    :copy_from(source, ground) => {
+      out.decide(:chose_source(source, ground))
+      if source == @side {
+        @link = :source(theirs.history.last())
+      } else {
+        @become_target(edit out)
+      }
+    }
+  }
+}
+
+fn Server.become_target(edit self, edit out: Outbox) {
+  @link = :target
+  @outdate(edit out)
+  out.tell_peer(:ready(@disk.marked_blocks()))
+}
+
+fn Server.outdate(edit self, edit out: Outbox) {
+  if not @disk.is_outdated { out.decide(:outdated) }
+  @disk.outdate()
+}
+
+fn Server.start_copy(edit self, their_marks: [Block], edit out: Outbox) {
+  @disk.mark(their_marks)
+  blocks = @disk.marked_blocks()
+  out.decide(:copying(blocks))
+  for block in blocks { out.tell_peer(:block(block, @disk.blocks[block])) }
+  @finish_if_copied(edit out)
+}
+
+// On both disks a mark stays until the block is stored, so an interrupted copy resumes.
+fn Server.receive_block(edit self, block: Block, content: Content, edit out: Outbox) {
+  out.decide(:copied(block, content))
+  @disk.store(block, content)
+  @disk.unmark(block)
+  out.tell_peer(:block_stored(block))
+}
+
+fn Server.confirm_block(edit self, block: Block, edit out: Outbox) {
+  @disk.unmark(block)
+  @finish_if_copied(edit out)
+}
+
+// The source stops being alone, on disk, before the target can hear that it's up to date.
+fn Server.finish_if_copied(edit self, edit out: Outbox) {
+  :source(peer_generation) = @link else panic("only a source copies")
+  if not @disk.marks.is_empty() { return }
+  out.decide(:resynchronized(@disk.next_generation(@side)))
+  @link = :in_sync
+  @disk.begin_shared(@side, peer_generation)
+  out.tell_peer(:finish(@disk.history))
+}
+
+fn Server.adopt(edit self, generations: [Generation], edit out: Outbox) {
+  out.decide(:resynchronized(generations.last() else panic("the source has just begun one")))
+  @disk.adopt(copy generations)
+  @link = :in_sync
+}
