@@ -7,6 +7,8 @@ import ./server { Input, Outbox, Server }
 import ./volume { Count, Geometry, Side }
 
 pub type Step =
+  | promote(Side)
+  | demote(Side)
   | crash(Node)
   | crash_after(Side, updates: Count)
   | restart(Node)
@@ -45,6 +47,8 @@ pub fn Cluster.server(self, side: Side) -> edit Server {
 pub fn Cluster.play(edit self, step: Step) -> List<Entry> {
   var log = List<Entry>()
   match step {
+    :promote(side) => @order(side, :promote, edit log)
+    :demote(side) => @order(side, :demote, edit log)
     :crash(node) => if @check_running(node, edit log) { @crash(node, :crashed, edit log) }
     :crash_after(side, updates) => @server(side).fail_power_after(updates)
     :restart(node) => @restart(node, edit log)
@@ -70,6 +74,10 @@ fn ignore(node: Node, mishap: Mishap, edit log: List<Entry>) {
 fn Cluster.check_running(self, node: Node, edit log: List<Entry>) -> Bool {
   if not @network.is_running(node) { ignore(node, :down, edit log) }
   @network.is_running(node)
+}
+
+fn Cluster.order(edit self, side: Side, input: Input, edit log: List<Entry>) {
+  if @check_running(node_of(side), edit log) { @run(side, input, edit log) }
 }
 
 fn Cluster.crash(edit self, node: Node, take decision: Decision, edit log: List<Entry>) {

@@ -15,6 +15,23 @@ pub type Decision =
   | copying(List<Block>)
   | copied(Block, Content)
   | resynchronized(Generation)
+  | promoted
+  | stepped_down
+  | refused(Order, Refusal)
+
+// What an operator can ask of a server.
+pub type Order = promotion | demotion
+
+pub table Refusal    | text: Str {
+  outdated           | "its disk is outdated"
+  primary_already    | "it is the primary already"
+  asked_already      | "it is waiting for an answer already"
+  not_primary        | "it isn't the primary"
+  comparing          | "it is comparing histories"
+  no_quorum          | "it has neither its peer nor the tiebreaker"
+  vetoed             | "its peer is the primary, or is asking to be"
+  connection_changed | "a connection changed while it was asking"
+}
 
 // Why a step of a script did nothing.
 pub table Mishap | text: Str {
@@ -42,6 +59,9 @@ fn describe(decision: Decision) -> Text {
     :copying(blocks) => "copies {list_blocks(blocks)}"
     :copied(block, content) => "receives block {block} = {content}"
     :resynchronized(generation) => "is in sync, in generation {generation}"
+    :promoted => "becomes the primary"
+    :stepped_down => "steps down"
+    :refused(order, refusal) => "refuses {order.name}: {refusal.text}"
   }
 }
 

@@ -13,7 +13,7 @@ test "a script's decisions are printed, and then both disks" with scenarios {
     > crash b
       b: crashes
 
-    a: apart; history g0a g1a
+    a: secondary, apart; history g0a g1a
     b: down; history g0a g1a
     network: a-b is cut
     block  0  1  2

@@ -8,5 +8,8 @@ pub type PeerMessage =
   | block(Block, Content)
   | block_stored(Block)
   | finish(history: List<Generation>)
+  | may_i_lead
+  | consent
+  | veto
 
 pub type Message = peer(PeerMessage)

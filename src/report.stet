@@ -19,7 +19,7 @@ pub fn picture(cluster: Cluster) -> Text {
   text + network_lines(cluster) + block_rows(cluster)
 }
 
-fn running(server: Server) -> Text { link_text(server.link) }
+fn running(server: Server) -> Text { "{server.role.name}, {link_text(server.link)}" }
 
 table link_text(link: Link) -> Str {
   :apart      => "apart"

@@ -41,6 +41,8 @@ fn parse_line(line: [u8]) -> Command? {
 
 fn parse_step(words: [Str]) -> Step {
   match words {
+    ["promote", name] => :promote(parse_side(name))
+    ["demote", name] => :demote(parse_side(name))
     ["crash", name] => :crash(parse_node(name))
     ["crash", name, "after", updates] => :crash_after(parse_side(name), parse_count(updates))
     ["restart", name] => :restart(parse_node(name))
@@ -74,6 +76,8 @@ fn parse_count(word: Str) -> Count {
 pub fn format(command: Command) -> Text {
   :step(step) = command else return "show"
   match step {
+    :promote(side) => "promote {side.name}"
+    :demote(side) => "demote {side.name}"
     :crash(node) => "crash {node.name}"
     :crash_after(side, updates) => "crash {side.name} after {updates}"
     :restart(node) => "restart {node.name}"

@@ -2,13 +2,16 @@
 // own disk, and leaves its messages and decisions in an outbox. No rule depends on a clock.
 //
 // The power can fail after any disk update, which ends the call with a PowerCut.
-part server/resync
+part server/resync, server/roles
 
-import ./decisions { Decision }
+import ./decisions { Decision, Refusal }
 import ./disk { Disk }
 import ./history { Generation, Obstacle, Summary }
 import ./messages { Message, PeerMessage }
 import ./volume { Block, Content, Count, Side }
+
+// A candidate has been told to become the primary, and is waiting for permission.
+pub type Role = secondary | candidate | primary
 
 // How a server stands with its peer.
 pub type Link =
@@ -22,10 +25,11 @@ pub type Link =
 pub type Server {
   pub readonly side: Side,
   pub readonly disk: Disk,
+  pub readonly role: Role = :secondary,
   pub readonly link: Link = :apart,
 }
 
-pub type Input = peer_opened | peer_closed | from_peer(PeerMessage)
+pub type Input = peer_opened | peer_closed | from_peer(PeerMessage) | promote | demote
 
 pub data Outbox { messages: List<Message> = [], decisions: List<Decision> = [] }
 
@@ -39,6 +43,7 @@ pub fn Server.fail_power_after(edit self, updates: Count) { @disk.fail_power_aft
 
 // Forgets everything but the disk.
 pub fn Server.crash(edit self) {
+  @role = :secondary
   @link = :apart
   @disk.fail_power_after(none)
 }
@@ -48,6 +53,8 @@ pub fn Server.handle(edit self, input: Input, edit out: Outbox) {
     :peer_opened => @greet(edit out)
     :peer_closed => @lose_peer(edit out)
     :from_peer(message) => @hear_peer(message, edit out)
+    :promote => @promote(edit out)
+    :demote => @demote(edit out)
   }
 }
 
@@ -58,11 +65,15 @@ fn Server.hear_peer(edit self, message: PeerMessage, edit out: Outbox) {
     (:target, :block(block, content)) => @receive_block(block, content, edit out)
     (:source(_), :block_stored(block)) => @confirm_block(block, edit out)
     (:target, :finish(history)) => @adopt(history, edit out)
+    (_, :may_i_lead) => @answer_candidate(edit out)
+    (:source(_) | :in_sync, :consent) => @take_lead(edit out)
+    (:source(_) | :in_sync, :veto) => @end_candidacy(:vetoed, edit out)
     else => panic("a connection keeps its messages in order, so each suits the link's state")
   }
 }
 
 fn Server.lose_peer(edit self, edit out: Outbox) {
   out.decide(:lost_peer)
+  @end_candidacy(:connection_changed, edit out)
   @link = :apart
 }

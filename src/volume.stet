@@ -8,7 +8,7 @@ pub fn Side.other(self) -> Side {
 
 pub type Block = Size
 pub type Region = Size
-pub type Count = Size where it >= 1
+pub type Count = Int where it >= 1
 
 // `region_size` is in blocks, and `journal_size` is how many regions can be active at once.
 pub data Geometry { blocks: Count = 16, region_size: Count = 4, journal_size: Count = 2 }

@@ -13,6 +13,7 @@ fn Server.summary(self) -> Summary {
   Summary {
     history: @disk.history,
     is_outdated: @disk.is_outdated,
+    is_primary: @role is :primary,
     has_marks: not @disk.marks.is_empty(),
   }
 }
@@ -49,6 +50,7 @@ fn Server.become_target(edit self, edit out: Outbox) {
 }
 
 fn Server.outdate(edit self, edit out: Outbox) {
+  @step_down(edit out)
   if not @disk.is_outdated { out.decide(:outdated) }
   @disk.outdate()
 }

@@ -1,0 +1,52 @@
+// How a server becomes the primary, and how it stops being one.
+part of server
+
+// Why this server can't even ask to be promoted, if it can't.
+fn Server.promotion_refusal(self) -> Refusal? {
+  if @disk.is_outdated { return :outdated }
+  if @role is :primary { return :primary_already }
+  if @role is :candidate { return :asked_already }
+  match @link {
+    :comparing => :comparing
+    :apart | :stopped(_) => :no_quorum
+    :source(_) | :target | :in_sync => none
+  }
+}
+
+fn Server.promote(edit self, edit out: Outbox) {
+  if @promotion_refusal() is some(refusal) { return out.decide(:refused(:promotion, refusal)) }
+  @role = :candidate
+  out.tell_peer(:may_i_lead)
+}
+
+// If both ask at once, both are refused.
+fn Server.answer_candidate(self, edit out: Outbox) {
+  out.tell_peer(if @role is :secondary { :consent } else { :veto })
+}
+
+fn Server.take_lead(edit self, edit out: Outbox) {
+  out.decide(:promoted)
+  @role = :primary
+}
+
+fn Server.end_candidacy(edit self, refusal: Refusal, edit out: Outbox) {
+  if @role is not :candidate { return }
+  out.decide(:refused(:promotion, refusal))
+  @role = :secondary
+}
+
+fn Server.demotion_refusal(self) -> Refusal? {
+  if @role is not :primary { return :not_primary }
+  if @link is :comparing { return :comparing }
+  none
+}
+
+fn Server.demote(edit self, edit out: Outbox) {
+  if @demotion_refusal() is some(refusal) { return out.decide(:refused(:demotion, refusal)) }
+  @step_down(edit out)
+}
+
+fn Server.step_down(edit self, edit out: Outbox) {
+  if @role is :primary { out.decide(:stepped_down) }
+  @role = :secondary
+}
