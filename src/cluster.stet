@@ -4,11 +4,12 @@ import ./disk { Disk, PowerCut }
 import ./messages { Message }
 import ./network { Network, Node, Packet, Route, node_of, routes }
 import ./server { Input, Outbox, Server }
-import ./volume { Count, Geometry, Side }
+import ./volume { Block, Count, Geometry, Side, Write }
 
 pub type Step =
   | promote(Side)
   | demote(Side)
+  | write(Side, Block, value: Text)
   | crash(Node)
   | crash_after(Side, updates: Count)
   | restart(Node)
@@ -25,6 +26,7 @@ pub type Cluster {
   pub readonly network: Network<Message>,
   // While the network is held, a packet only moves when a step delivers it.
   pub readonly is_held: Bool = false,
+  pub readonly writes_made: Size = 0,
 }
 
 // The machines have just started, and nothing has been delivered yet.
@@ -49,6 +51,10 @@ pub fn Cluster.play(edit self, step: Step) -> List<Entry> {
   match step {
     :promote(side) => @order(side, :promote, edit log)
     :demote(side) => @order(side, :demote, edit log)
+    :write(side, block, value) => {
+      @writes_made += 1
+      @order(side, :write(Write { id: @writes_made, block, value }), edit log)
+    }
     :crash(node) => if @check_running(node, edit log) { @crash(node, :crashed, edit log) }
     :crash_after(side, updates) => @server(side).fail_power_after(updates)
     :restart(node) => @restart(node, edit log)
@@ -83,13 +89,17 @@ fn Cluster.order(edit self, side: Side, input: Input, edit log: List<Entry>) {
 fn Cluster.crash(edit self, node: Node, take decision: Decision, edit log: List<Entry>) {
   log.push(Entry { node, decision })
   @network.stop(node)
-  if node.side is some(side) { @server(side).crash() }
+  side = node.side else return
+  var out = Outbox {}
+  @server(side).crash(edit out)
+  @post(side, out, edit log)
 }
 
 fn Cluster.restart(edit self, node: Node, edit log: List<Entry>) {
   if @network.is_running(node) { return ignore(node, :running, edit log) }
   log.push(Entry { node, decision: :restarted })
   @network.start(node)
+  if node.side is some(side) { @run(side, :started, edit log) }
 }
 
 fn Cluster.deliver_some(edit self, route: Route, packets: Count, edit log: List<Entry>) {

@@ -1,7 +1,7 @@
 // What the machines decide, and the words that the command prints for it.
 import ./history { Generation, Ground, Obstacle }
 import ./network { Node }
-import ./volume { Block, Content, Side }
+import ./volume { Block, Content, Region, Side, Write }
 
 pub type Decision =
   | crashed
@@ -18,6 +18,19 @@ pub type Decision =
   | promoted
   | stepped_down
   | refused(Order, Refusal)
+  | rejected(Write)
+  | delayed(Write, Delay)
+  | acknowledged(Write)
+  | abandoned(Write)
+  | activated(Region, retiring: Region?)
+  | marked_in_flight(List<Block>)
+  | marked_journal(List<Block>)
+
+pub table Delay | text: Str {
+  no_backing    | "it has neither its peer nor the tiebreaker's backing"
+  comparing     | "it is comparing histories"
+  journal_full  | "every region in its journal has a write in flight"
+}
 
 // What an operator can ask of a server.
 pub type Order = promotion | demotion
@@ -28,6 +41,7 @@ pub table Refusal    | text: Str {
   asked_already      | "it is waiting for an answer already"
   not_primary        | "it isn't the primary"
   comparing          | "it is comparing histories"
+  writing            | "it has writes in flight"
   no_quorum          | "it has neither its peer nor the tiebreaker"
   vetoed             | "its peer is the primary, or is asking to be"
   connection_changed | "a connection changed while it was asking"
@@ -62,6 +76,16 @@ fn describe(decision: Decision) -> Text {
     :promoted => "becomes the primary"
     :stepped_down => "steps down"
     :refused(order, refusal) => "refuses {order.name}: {refusal.text}"
+    :rejected(write) => "rejects {write}: it isn't the primary"
+    :delayed(write, delay) => "holds back {write}: {delay.text}"
+    :acknowledged(write) => "acknowledges {write}, which is on both disks"
+    :abandoned(write) => "never acknowledges {write}"
+    :activated(region, none) => "adds region {region} to its journal"
+    :activated(region, some(retired)) => {
+      "adds region {region} to its journal, in place of region {retired}"
+    }
+    :marked_in_flight(blocks) => "marks {list_blocks(blocks)}, for the writes in flight"
+    :marked_journal(blocks) => "marks {list_blocks(blocks)}, from its journal"
   }
 }
 

@@ -31,7 +31,7 @@ fn complain(exit_code: u8, message: Str) -> u8 {
 
 fn play(geometry: Geometry, file: cli.File?) -> u8 {
   input = io.reader_or_stdin(file?.path()).read_all() catch e { return complain(bad_input, "{e}") }
-  commands = script.parse(input) catch bad {
+  commands = script.parse(input, geometry) catch bad {
     return complain(bad_input, "line {bad.number}: {bad.problem.message}")
   }
 

@@ -1,6 +1,6 @@
 // What the machines send each other.
 import ./history { Generation, Summary }
-import ./volume { Block, Content }
+import ./volume { Block, Content, Write }
 
 pub type PeerMessage =
   | hello(Summary)
@@ -11,5 +11,7 @@ pub type PeerMessage =
   | may_i_lead
   | consent
   | veto
+  | write(Write)
+  | write_stored
 
 pub type Message = peer(PeerMessage)

@@ -19,7 +19,11 @@ pub fn picture(cluster: Cluster) -> Text {
   text + network_lines(cluster) + block_rows(cluster)
 }
 
-fn running(server: Server) -> Text { "{server.role.name}, {link_text(server.link)}" }
+fn running(server: Server) -> Text {
+  state = "{server.role.name}, {link_text(server.link)}"
+  pending = server.in_flight.size + server.waiting.size
+  if pending == 0 { state } else { "{state}, {pending.with_noun("write", "writes")} pending" }
+}
 
 table link_text(link: Link) -> Str {
   :apart      => "apart"

@@ -1,7 +1,7 @@
 // Scripts, which have one command on each line. README.md lists the commands.
 import ./cluster { Step }
 import ./network { Node, Route }
-import ./volume { Count, Side }
+import ./volume { Block, Count, Geometry, Side }
 
 pub type Command = step(Step) | show
 
@@ -12,37 +12,42 @@ pub table Problem | message: Str {
   not_a_server    | "expected a server, which is a or b"
   same_machine    | "expected two different machines"
   not_a_count     | "expected a count of 1 or more"
+  not_a_block     | "expected the number of a block in the volume, counting from 0"
+  bad_value       | "a value must be printable, and can't be . or ?"
 }
 
 pub data BadLine { number: Int, problem: Problem }
 
 // The whole script is checked before any of it is played.
-pub fn parse(script: [u8]) -> List<Command> {
+pub fn parse(script: [u8], geometry: Geometry) -> List<Command> {
   var commands = List<Command>(), number = 0
   for line in script.split('\n') {
     number += 1
-    command = parse_line(line) catch problem { fail BadLine { number, problem } }
+    command = parse_line(line, geometry) catch problem { fail BadLine { number, problem } }
     if command is some(found) { commands.push(found) }
   }
 
   commands
 }
 
-fn parse_line(line: [u8]) -> Command? {
+fn parse_line(line: [u8], geometry: Geometry) -> Command? {
   text = line.utf8() else fail Problem.not_utf8
   words = text.words().list()
   comment = words.find_where(word => word.starts_with("#")) else words.size
   match words[..comment] {
     [] => none
     ["show"] => :show
-    else => :step(parse_step(words[..comment]))
+    else => :step(parse_step(words[..comment], geometry))
   }
 }
 
-fn parse_step(words: [Str]) -> Step {
+fn parse_step(words: [Str], geometry: Geometry) -> Step {
   match words {
     ["promote", name] => :promote(parse_side(name))
     ["demote", name] => :demote(parse_side(name))
+    ["write", name, block, value] => {
+      :write(parse_side(name), parse_block(block, geometry), parse_value(value))
+    }
     ["crash", name] => :crash(parse_node(name))
     ["crash", name, "after", updates] => :crash_after(parse_side(name), parse_count(updates))
     ["restart", name] => :restart(parse_node(name))
@@ -72,12 +77,28 @@ fn parse_count(word: Str) -> Count {
   Count.of(number) else fail Problem.not_a_count
 }
 
+fn parse_block(word: Str, geometry: Geometry) -> Block {
+  number = word.parse_digits(10) else fail Problem.not_a_block
+  if number >= geometry.blocks { fail Problem.not_a_block }
+  Block.of(number) else fail Problem.not_a_block
+}
+
+// The picture of the disks uses . and ? for blocks that no write has filled.
+fn parse_value(word: Str) -> Text {
+  if word is "." | "?" or word.char_list().any(c => c.is_unsafe_to_print()) {
+    fail Problem.bad_value
+  }
+
+  word
+}
+
 // The command as a script would have it.
 pub fn format(command: Command) -> Text {
   :step(step) = command else return "show"
   match step {
     :promote(side) => "promote {side.name}"
     :demote(side) => "demote {side.name}"
+    :write(side, block, value) => "write {side.name} {block} {value}"
     :crash(node) => "crash {node.name}"
     :crash_after(side, updates) => "crash {side.name} after {updates}"
     :restart(node) => "restart {node.name}"

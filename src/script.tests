@@ -1,13 +1,21 @@
 test "blank lines, comments and spacing are ignored" {
-  expect parse("# a story\r\n\n  crash\tt  # oops\r\nshow") == [:step(:crash(:t)), :show]
+  expect parse("# a story\r\n\n  crash\tt  # oops\r\nshow", Geometry {})
+    == [:step(:crash(:t)), :show]
 }
 
 test "a command reads back as it was written" (command: Command) {
-  expect parse(format(command)) == [command]
+  // Generated text is seldom one word.
+  written = if command is :step(:write(side, block, _)) {
+    Command.step(:write(side, block, "café#1"))
+  } else {
+    command
+  }
+
+  expect parse(format(written), Geometry { blocks: Int.max_value() }) == [written]
 }
 
 fn problem_in(line: [u8]) -> Problem? {
-  _ = parse(line) catch bad { return bad.problem }
+  _ = parse(line, Geometry {}) catch bad { return bad.problem }
   none
 }
 
@@ -18,7 +26,15 @@ test problem_in {
   "crash t after 1"                  => :not_a_server
   "crash a after 0"                  => :not_a_count
   "deliver a b 99999999999999999999" => :not_a_count
+  "write a 15 x"                     => none
+  "write a 16 x"                     => :not_a_block
+  "write a -1 x"                     => :not_a_block
+  "write a 0 ."                      => :bad_value
+  "write a 0 \u{1b}[2J"              => :bad_value
   "cut a a"                          => :same_machine
 }
 
-expect parse(concat(["hold\n\n", [0xff]])) fails BadLine { number: 3, problem: :not_utf8 }
+expect parse(concat(["hold\n\n", [0xff]]), Geometry {}) fails BadLine {
+  number: 3,
+  problem: :not_utf8,
+}

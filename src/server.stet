@@ -2,13 +2,13 @@
 // own disk, and leaves its messages and decisions in an outbox. No rule depends on a clock.
 //
 // The power can fail after any disk update, which ends the call with a PowerCut.
-part server/resync, server/roles
+part server/resync, server/roles, server/writes
 
-import ./decisions { Decision, Refusal }
+import ./decisions { Decision, Delay, Refusal }
 import ./disk { Disk }
 import ./history { Generation, Obstacle, Summary }
 import ./messages { Message, PeerMessage }
-import ./volume { Block, Content, Count, Side }
+import ./volume { Block, Content, Count, Region, Side, Write }
 
 // A candidate has been told to become the primary, and is waiting for permission.
 pub type Role = secondary | candidate | primary
@@ -27,9 +27,20 @@ pub type Server {
   pub readonly disk: Disk,
   pub readonly role: Role = :secondary,
   pub readonly link: Link = :apart,
+  // Writes that are on this disk and on their way to the peer's, oldest first.
+  pub readonly in_flight: Deque<Write> = Deque(),
+  // Writes that are next in line, oldest first.
+  pub readonly waiting: Deque<Write> = Deque(),
 }
 
-pub type Input = peer_opened | peer_closed | from_peer(PeerMessage) | promote | demote
+pub type Input =
+  | started
+  | peer_opened
+  | peer_closed
+  | from_peer(PeerMessage)
+  | promote
+  | demote
+  | write(Write)
 
 pub data Outbox { messages: List<Message> = [], decisions: List<Decision> = [] }
 
@@ -42,7 +53,8 @@ pub fn Server.new(side: Side, take disk: Disk) -> Server { Server { side, disk }
 pub fn Server.fail_power_after(edit self, updates: Count) { @disk.fail_power_after(updates) }
 
 // Forgets everything but the disk.
-pub fn Server.crash(edit self) {
+pub fn Server.crash(edit self, edit out: Outbox) {
+  @abandon_writes(edit out)
   @role = :secondary
   @link = :apart
   @disk.fail_power_after(none)
@@ -50,12 +62,16 @@ pub fn Server.crash(edit self) {
 
 pub fn Server.handle(edit self, input: Input, edit out: Outbox) {
   match input {
+    :started => @recover(edit out)
     :peer_opened => @greet(edit out)
     :peer_closed => @lose_peer(edit out)
     :from_peer(message) => @hear_peer(message, edit out)
     :promote => @promote(edit out)
     :demote => @demote(edit out)
+    :write(write) => @accept_write(write, edit out)
   }
+
+  @start_writes(edit out)
 }
 
 fn Server.hear_peer(edit self, message: PeerMessage, edit out: Outbox) {
@@ -68,6 +84,8 @@ fn Server.hear_peer(edit self, message: PeerMessage, edit out: Outbox) {
     (_, :may_i_lead) => @answer_candidate(edit out)
     (:source(_) | :in_sync, :consent) => @take_lead(edit out)
     (:source(_) | :in_sync, :veto) => @end_candidacy(:vetoed, edit out)
+    (:target | :in_sync, :write(write)) => @store_write(write, edit out)
+    (:source(_) | :in_sync, :write_stored) => @confirm_write(edit out)
     else => panic("a connection keeps its messages in order, so each suits the link's state")
   }
 }
@@ -75,5 +93,6 @@ fn Server.hear_peer(edit self, message: PeerMessage, edit out: Outbox) {
 fn Server.lose_peer(edit self, edit out: Outbox) {
   out.decide(:lost_peer)
   @end_candidacy(:connection_changed, edit out)
+  @recall_writes(edit out)
   @link = :apart
 }

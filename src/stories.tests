@@ -6,7 +6,7 @@ import ./volume { Geometry }
 // Plays commands that are separated by semicolons, and returns what was decided.
 pub fn tell(edit cluster: Cluster, commands: Str) -> ignorable List<Text> {
   var lines = List<Text>()
-  for command in script.parse(commands.replace(";", "\n")) {
+  for command in script.parse(commands.replace(";", "\n"), cluster.a.disk.geometry) {
     :step(step) = command else continue
     for entry in cluster.play(step) { lines.push("{entry}") }
   }
@@ -25,4 +25,10 @@ pub fn after(commands: Str) -> Cluster {
 pub fn decided(background: Str, commands: Str) -> List<Text> {
   var cluster = after(background)
   tell(edit cluster, commands)
+}
+
+// Both disks, as in ". x . . . . / . . . . . .".
+pub fn disks(cluster: Cluster) -> Text {
+  rows = [cluster.a, cluster.b].map(server => server.disk.blocks.map(content => "{content}"))
+  rows.map(row => row.join(" ")).join(" / ")
 }

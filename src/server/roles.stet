@@ -38,6 +38,7 @@ fn Server.end_candidacy(edit self, refusal: Refusal, edit out: Outbox) {
 fn Server.demotion_refusal(self) -> Refusal? {
   if @role is not :primary { return :not_primary }
   if @link is :comparing { return :comparing }
+  if not @in_flight.is_empty() { return :writing }
   none
 }
 
@@ -46,7 +47,10 @@ fn Server.demote(edit self, edit out: Outbox) {
   @step_down(edit out)
 }
 
+// With no write in flight, the marks cover every difference, and the journal can go.
 fn Server.step_down(edit self, edit out: Outbox) {
   if @role is :primary { out.decide(:stepped_down) }
+  @abandon_writes(edit out)
   @role = :secondary
+  @disk.clear_journal()
 }

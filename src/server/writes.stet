@@ -1,0 +1,84 @@
+// How the primary gets a client's writes onto both disks.
+//
+// A write that isn't on both disks is always covered on the primary's: by its region in the journal
+// while it's in flight, and by a mark once the peer is lost.
+part of server
+
+fn Server.accept_write(edit self, write: Write, edit out: Outbox) {
+  if @role is not :primary { return out.decide(:rejected(write)) }
+  @waiting.push_back(write)
+  if @start_writes(edit out) is some(delay) { out.decide(:delayed(write, delay)) }
+}
+
+// Starts waiting writes in order, and returns what holds up the rest, if any are left.
+fn Server.start_writes(edit self, edit out: Outbox) -> ignorable Delay? {
+  while @waiting.first() is some(write) {
+    match @link {
+      :source(_) | :in_sync => if not @mirror(write, edit out) { return :journal_full }
+      :comparing => return :comparing
+      :apart | :stopped(_) | :target => return :no_backing
+    }
+
+    @waiting.pop_front()
+  }
+
+  none
+}
+
+// Returns false, and does nothing, if there's no room in the journal.
+fn Server.mirror(edit self, write: Write, edit out: Outbox) -> Bool {
+  region = @disk.geometry.region_of(write.block)
+  if not @disk.journal.has(region) {
+    is_full = @disk.journal.size >= @disk.geometry.journal_size
+    retiring = if is_full { @idle_region() } else { none }
+    if is_full and retiring is none { return false }
+    out.decide(:activated(region, retiring))
+    @disk.activate(region, retiring)
+  }
+
+  @disk.write(write)
+  @in_flight.push_back(write)
+  out.tell_peer(:write(write))
+  true
+}
+
+// The oldest active region that has no write in flight.
+fn Server.idle_region(self) -> Region? {
+  @disk.journal.first_where(region => {
+    not @in_flight.any(write => @disk.geometry.region_of(write.block) == region)
+  })
+}
+
+fn Server.store_write(edit self, write: Write, edit out: Outbox) {
+  @disk.store(write.block, :written(write))
+  out.tell_peer(:write_stored)
+}
+
+// The peer answers writes in the order that they were sent.
+fn Server.confirm_write(edit self, edit out: Outbox) {
+  write = @in_flight.pop_front() else panic("the peer only answers a write that it was sent")
+  out.decide(:acknowledged(write))
+}
+
+// The peer may or may not have the writes in flight, so they're marked, and wait to be made again.
+fn Server.recall_writes(edit self, edit out: Outbox) {
+  if @in_flight.is_empty() { return }
+  blocks = Set.of(@in_flight.map(write => write.block)).into_list().sorted()
+  out.decide(:marked_in_flight(blocks))
+  @disk.mark(blocks)
+  while @in_flight.pop_back() is some(write) { @waiting.push_front(write) }
+}
+
+fn Server.abandon_writes(edit self, edit out: Outbox) {
+  while @in_flight.pop_front() is some(write) { out.decide(:abandoned(write)) }
+  while @waiting.pop_front() is some(write) { out.decide(:abandoned(write)) }
+}
+
+// After a crash, any block in an active region may hold a write that the peer never got.
+fn Server.recover(edit self, edit out: Outbox) {
+  blocks = @disk.journaled_blocks()
+  if blocks.is_empty() { return }
+  out.decide(:marked_journal(blocks))
+  @disk.mark(blocks)
+  @disk.clear_journal()
+}
