@@ -4,6 +4,7 @@ import ./disk { Disk, PowerCut }
 import ./messages { Message }
 import ./network { Network, Node, Packet, Route, node_of, routes }
 import ./server { Input, Outbox, Server }
+import ./tiebreaker { Tiebreaker }
 import ./volume { Block, Count, Geometry, Side, Write }
 
 pub type Step =
@@ -23,6 +24,7 @@ pub type Step =
 pub type Cluster {
   pub readonly a: Server,
   pub readonly b: Server,
+  pub readonly tiebreaker: Tiebreaker = Tiebreaker.new(),
   pub readonly network: Network<Message>,
   // While the network is held, a packet only moves when a step delivers it.
   pub readonly is_held: Bool = false,
@@ -89,7 +91,11 @@ fn Cluster.order(edit self, side: Side, input: Input, edit log: List<Entry>) {
 fn Cluster.crash(edit self, node: Node, take decision: Decision, edit log: List<Entry>) {
   log.push(Entry { node, decision })
   @network.stop(node)
-  side = node.side else return
+  side = node.side else {
+    @tiebreaker = Tiebreaker.new()
+    return
+  }
+
   var out = Outbox {}
   @server(side).crash(edit out)
   @post(side, out, edit log)
@@ -111,18 +117,34 @@ fn Cluster.deliver_some(edit self, route: Route, packets: Count, edit log: List<
 // Returns false if there was nothing to deliver.
 fn Cluster.deliver(edit self, route: Route, edit log: List<Entry>) -> Bool {
   packet = @network.receive(route) else return false
-  if route.from.side is not none and route.to.side is some(side) {
-    @run(side, from_peer(packet), edit log)
+  match (route.from.side, route.to.side) {
+    (some(side), none) => @run_tiebreaker(side, packet, edit log)
+    (_, some(side)) => @run(side, input_for(route.from, packet), edit log)
+    (none, none) => panic("a route joins two different machines")
   }
 
   true
 }
 
-fn from_peer(take packet: Packet<Message>) -> Input {
+fn input_for(sender: Node, take packet: Packet<Message>) -> Input {
   match take packet {
-    :opened => :peer_opened
-    :closed => :peer_closed
+    :opened => if sender is :t { :tiebreaker_opened } else { :peer_opened }
+    :closed => if sender is :t { :tiebreaker_closed } else { :peer_closed }
     :message(:peer(message)) => :from_peer(message)
+    :message(:ruling(ruling)) => :ruling(ruling)
+    :message(:status(_)) => panic("a status only goes to the tiebreaker")
+  }
+}
+
+fn Cluster.run_tiebreaker(edit self, sender: Side, packet: Packet<Message>, edit log: List<Entry>) {
+  match packet {
+    :opened => {}
+    :closed => @tiebreaker.lose(sender)
+    :message(:status(status)) => for ruling in @tiebreaker.hear(sender, status) {
+      log.push(Entry { node: :t, decision: :ruled(ruling) })
+      @network.send(Route { from: :t, to: node_of(ruling.side) }, :ruling(ruling))
+    }
+    :message(_) => panic("the tiebreaker is only sent a status")
   }
 }
 
@@ -139,6 +161,7 @@ fn Cluster.post(edit self, side: Side, take out: Outbox, edit log: List<Entry>) 
   Outbox { messages, decisions } = take out
   for decision in take decisions { log.push(Entry { node, decision }) }
   for message in take messages {
-    @network.send(Route { from: node, to: node_of(side.other()) }, message)
+    to: Node = if message is :status(_) { :t } else { node_of(side.other()) }
+    @network.send(Route { from: node, to }, message)
   }
 }

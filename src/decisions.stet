@@ -1,6 +1,7 @@
 // What the machines decide, and the words that the command prints for it.
 import ./history { Generation, Ground, Obstacle }
 import ./network { Node }
+import ./tiebreaker { Ruling }
 import ./volume { Block, Content, Region, Side, Write }
 
 pub type Decision =
@@ -9,6 +10,9 @@ pub type Decision =
   | restarted
   | ignored(Mishap)
   | lost_peer
+  | lost_tiebreaker
+  | ruled(Ruling)
+  | went_alone(Generation)
   | chose_source(Side, Ground)
   | stopped(Obstacle)
   | outdated
@@ -20,7 +24,7 @@ pub type Decision =
   | refused(Order, Refusal)
   | rejected(Write)
   | delayed(Write, Delay)
-  | acknowledged(Write)
+  | acknowledged(Write, is_alone: Bool)
   | abandoned(Write)
   | activated(Region, retiring: Region?)
   | marked_in_flight(List<Block>)
@@ -45,6 +49,8 @@ pub table Refusal    | text: Str {
   no_quorum          | "it has neither its peer nor the tiebreaker"
   vetoed             | "its peer is the primary, or is asking to be"
   connection_changed | "a connection changed while it was asking"
+  vote_taken         | "the tiebreaker's vote went to its peer"
+  tiebreaker_unsure  | "the tiebreaker can't tell whether its disk is outdated"
 }
 
 // Why a step of a script did nothing.
@@ -67,6 +73,9 @@ fn describe(decision: Decision) -> Text {
     :restarted => "restarts"
     :ignored(mishap) => "{mishap.text}, so nothing happens"
     :lost_peer => "loses its peer"
+    :lost_tiebreaker => "loses the tiebreaker"
+    :ruled(ruling) => describe_ruling(ruling)
+    :went_alone(generation) => "carries on alone, in generation {generation}"
     :chose_source(source, ground) => "chooses {source.name} as the source: {ground.text}"
     :stopped(obstacle) => "stops the copy for an operator: {obstacle.text}"
     :outdated => "records its disk as outdated"
@@ -78,7 +87,8 @@ fn describe(decision: Decision) -> Text {
     :refused(order, refusal) => "refuses {order.name}: {refusal.text}"
     :rejected(write) => "rejects {write}: it isn't the primary"
     :delayed(write, delay) => "holds back {write}: {delay.text}"
-    :acknowledged(write) => "acknowledges {write}, which is on both disks"
+    :acknowledged(write, false) => "acknowledges {write}, which is on both disks"
+    :acknowledged(write, true) => "acknowledges {write} alone, and keeps the block marked"
     :abandoned(write) => "never acknowledges {write}"
     :activated(region, none) => "adds region {region} to its journal"
     :activated(region, some(retired)) => {
@@ -86,6 +96,16 @@ fn describe(decision: Decision) -> Text {
     }
     :marked_in_flight(blocks) => "marks {list_blocks(blocks)}, for the writes in flight"
     :marked_journal(blocks) => "marks {list_blocks(blocks)}, from its journal"
+  }
+}
+
+fn describe_ruling(ruling: Ruling) -> Text {
+  (name, other) = (ruling.side.name, ruling.side.other().name)
+  match ruling.verdict {
+    :backed => "backs {name} in generation {ruling.generation}"
+    :outdated => "tells {name} that generation {ruling.generation} is outdated"
+    :vote_taken => "won't back {name}: its vote in generation {ruling.generation} went to {other}"
+    :unsure => "won't back {name} yet: it hasn't heard from {other} since it restarted"
   }
 }
 

@@ -15,6 +15,7 @@ test "a script's decisions are printed, and then both disks" with scenarios {
 
     a: secondary, apart; history g0a g1a
     b: down; history g0a g1a
+    t: no vote given
     network: a-b is cut
     block  0  1  2
     a      .  .  .

@@ -1,5 +1,6 @@
 // What the machines send each other.
 import ./history { Generation, Summary }
+import ./tiebreaker { Ruling, Status }
 import ./volume { Block, Content, Write }
 
 pub type PeerMessage =
@@ -14,4 +15,5 @@ pub type PeerMessage =
   | write(Write)
   | write_stored
 
-pub type Message = peer(PeerMessage)
+// A status goes to the tiebreaker, and a ruling comes from it.
+pub type Message = peer(PeerMessage) | status(Status) | ruling(Ruling)

@@ -16,13 +16,24 @@ pub fn picture(cluster: Cluster) -> Text {
     text.add("{side.name}: {state}; {metadata(server)}\n")
   }
 
-  text + network_lines(cluster) + block_rows(cluster)
+  text + "t: {tiebreaker_state(cluster)}\n" + network_lines(cluster) + block_rows(cluster)
 }
 
 fn running(server: Server) -> Text {
-  state = "{server.role.name}, {link_text(server.link)}"
+  var state = "{server.role.name}, {link_text(server.link)}"
+  if server.is_backed { state.add(", backed") }
   pending = server.in_flight.size + server.waiting.size
-  if pending == 0 { state } else { "{state}, {pending.with_noun("write", "writes")} pending" }
+  if pending > 0 {
+    state.add(", {pending.with_noun("write", "writes")} pending")
+  }
+
+  state
+}
+
+fn tiebreaker_state(cluster: Cluster) -> Text {
+  if not cluster.network.is_running(:t) { return "down" }
+  vote = cluster.tiebreaker.vote else return "no vote given"
+  "last voted for {vote.side.name}, in generation number {vote.number}"
 }
 
 table link_text(link: Link) -> Str {

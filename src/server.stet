@@ -2,12 +2,13 @@
 // own disk, and leaves its messages and decisions in an outbox. No rule depends on a clock.
 //
 // The power can fail after any disk update, which ends the call with a PowerCut.
-part server/resync, server/roles, server/writes
+part server/backing, server/resync, server/roles, server/writes
 
 import ./decisions { Decision, Delay, Refusal }
 import ./disk { Disk }
 import ./history { Generation, Obstacle, Summary }
 import ./messages { Message, PeerMessage }
+import ./tiebreaker { Request, Ruling, Status }
 import ./volume { Block, Content, Count, Region, Side, Write }
 
 // A candidate has been told to become the primary, and is waiting for permission.
@@ -27,6 +28,11 @@ pub type Server {
   pub readonly disk: Disk,
   pub readonly role: Role = :secondary,
   pub readonly link: Link = :apart,
+  has_tiebreaker: Bool = false,
+  // What it last told the tiebreaker, on their current connection.
+  reported: Status? = none,
+  // The tiebreaker has backed it on that connection, so it may write without its peer.
+  pub readonly is_backed: Bool = false,
   // Writes that are on this disk and on their way to the peer's, oldest first.
   pub readonly in_flight: Deque<Write> = Deque(),
   // Writes that are next in line, oldest first.
@@ -38,6 +44,9 @@ pub type Input =
   | peer_opened
   | peer_closed
   | from_peer(PeerMessage)
+  | tiebreaker_opened
+  | tiebreaker_closed
+  | ruling(Ruling)
   | promote
   | demote
   | write(Write)
@@ -55,9 +64,8 @@ pub fn Server.fail_power_after(edit self, updates: Count) { @disk.fail_power_aft
 // Forgets everything but the disk.
 pub fn Server.crash(edit self, edit out: Outbox) {
   @abandon_writes(edit out)
-  @role = :secondary
-  @link = :apart
   @disk.fail_power_after(none)
+  self = Server.new(@side, @disk)
 }
 
 pub fn Server.handle(edit self, input: Input, edit out: Outbox) {
@@ -66,11 +74,15 @@ pub fn Server.handle(edit self, input: Input, edit out: Outbox) {
     :peer_opened => @greet(edit out)
     :peer_closed => @lose_peer(edit out)
     :from_peer(message) => @hear_peer(message, edit out)
+    :tiebreaker_opened => @has_tiebreaker = true
+    :tiebreaker_closed => @lose_tiebreaker(edit out)
+    :ruling(ruling) => @hear_ruling(ruling, edit out)
     :promote => @promote(edit out)
     :demote => @demote(edit out)
     :write(write) => @accept_write(write, edit out)
   }
 
+  @report(edit out)
   @start_writes(edit out)
 }
 

@@ -79,3 +79,73 @@ test "a primary that is cut off holds its writes, and makes them in order when i
   expect tell(edit cluster, "heal a b").count(line => line.starts_with("a: acknowledges")) == 3
   expect disks(cluster) == ". y z . . . / . y z . . ."
 }
+
+test "a primary carries on alone with backing, and later copies just what it changed" {
+  var cluster = after("promote a; write a 0 x")
+  expect tell(edit cluster, "cut a b; write a 4 y") == [
+    "b: loses its peer",
+    "a: loses its peer",
+    "t: backs a in generation g1a",
+    "a: carries on alone, in generation g2a",
+    "t: backs a in generation g2a",
+    "t: tells b that generation g1a is outdated",
+    "b: records its disk as outdated",
+    "a: acknowledges write 2 (block 4 = y) alone, and keeps the block marked",
+  ]
+  expect tell(edit cluster, "promote b") == ["b: refuses promotion: its disk is outdated"]
+  expect tell(edit cluster, "heal a b").has("a: copies block 4")
+  expect disks(cluster) == "x . . . y . / x . . . y ."
+  expect tell(edit cluster, "crash a; promote b").has("b: becomes the primary")
+}
+
+test "a failover undoes the old primary's interrupted write" {
+  var cluster =
+    after("promote a; write a 0 x; crash a after 1; write a 0 y; promote b; write b 5 z")
+  expect disks(cluster) == "y . . . . . / x . . . . z"
+  expect tell(edit cluster, "restart a").has("b: copies blocks 0-1, 5")
+  expect disks(cluster) == "x . . . . z / x . . . . z"
+}
+
+test "an isolated primary steps down when it meets the server that replaced it" {
+  var cluster = after("promote a; cut a t; cut a b; write a 0 x; promote b; write b 1 y")
+  lines = tell(edit cluster, each("heal a b", "heal a t"))
+  expect lines.has("a: steps down") and lines.has("a: never acknowledges write 1 (block 0 = x)")
+  tell(edit cluster, "heal a b")
+  expect disks(cluster) == ". y . . . . / . y . . . ."
+}
+
+test "when both ask the tiebreaker at once, only the first is backed" {
+  var cluster = after("promote a; hold; cut a b; deliver a b; deliver b a; promote b")
+  lines = tell(edit cluster, "deliver b t 2; deliver a t; release")
+  expect lines.has("t: won't back a: its vote in generation g1a went to b")
+  expect cluster.a.role == :secondary and cluster.b.role == :primary
+}
+
+test "a server that is alone stops writing while it's without the tiebreaker" {
+  var cluster = after("promote a; crash b; crash t")
+  expect tell(edit cluster, "write a 0 x")
+    == ["a: holds back write 1 (block 0 = x): it has neither its peer nor the tiebreaker's backing"]
+  expect tell(edit cluster, "restart t")
+    .has("a: acknowledges write 1 (block 0 = x) alone, and keeps the block marked")
+}
+
+test "a server that missed writes isn't promoted, even if the tiebreaker has forgotten" {
+  missed = "promote a; crash b; write a 0 x; crash a; crash t"
+  expect decided(missed, "restart b; promote b")
+    .has("b: refuses promotion: it has neither its peer nor the tiebreaker")
+  expect decided(missed, "restart t; restart b; promote b")
+    .has("b: refuses promotion: the tiebreaker can't tell whether its disk is outdated")
+  expect decided(missed, "restart t; restart a; promote a").has("a: becomes the primary")
+}
+
+test "the two servers need no tiebreaker while they have each other" {
+  expect disks(after("crash t; promote b; write b 2 x; timeout a b; write b 3 y"))
+    == ". . x y . . / . . x y . ."
+}
+
+test "a write during a copy isn't overwritten by it" {
+  var cluster = after("promote a; cut a b; write a 0 x; hold; heal a b")
+  expect tell(edit cluster, "deliver b a; deliver a b 2; deliver b a 2").has("a: copies block 0")
+  tell(edit cluster, "write a 0 y; release")
+  expect disks(cluster) == "y . . . . . / y . . . . ."
+}

@@ -26,6 +26,8 @@ pub type Tiebreaker {
   pub readonly vote: Vote? = none,
 }
 
+pub fn Tiebreaker.new() -> Tiebreaker { Tiebreaker {} }
+
 fn Tiebreaker.status(self, side: Side) -> Status? {
   if side is :a { @a } else { @b }
 }

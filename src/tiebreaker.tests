@@ -11,7 +11,7 @@ fn Tiebreaker.tell(
 }
 
 fn knowing_both() -> Tiebreaker {
-  var tiebreaker = Tiebreaker {}
+  var tiebreaker = Tiebreaker.new()
   tiebreaker.tell(:a, 1, :nothing)
   tiebreaker.tell(:b, 1, :nothing)
   tiebreaker
@@ -42,19 +42,19 @@ test "a new shared generation has a new vote" {
 }
 
 test "after a restart it waits for both servers before it votes" {
-  var tiebreaker = Tiebreaker {}
+  var tiebreaker = Tiebreaker.new()
   expect tiebreaker.tell(:a, 1, :backing) == "a unsure"
   expect tiebreaker.tell(:b, 1, :backing) == "b vote_taken, a backed"
 }
 
 test "a request that was dropped gets no vote" {
-  var tiebreaker = Tiebreaker {}
+  var tiebreaker = Tiebreaker.new()
   tiebreaker.tell(:a, 1, :backing)
   tiebreaker.lose(:a)
   expect tiebreaker.tell(:b, 1, :backing) == "b backed"
 }
 
 test "after a restart it backs a server that was alone already" {
-  var tiebreaker = Tiebreaker {}
+  var tiebreaker = Tiebreaker.new()
   expect tiebreaker.tell(:a, 2, :backing, is_alone: true) == "a backed"
 }

@@ -20,6 +20,7 @@ fn Server.summary(self) -> Summary {
 
 // Nothing in the summary may change until the peer's hello arrives, or the plans could differ.
 fn Server.greet(edit self, edit out: Outbox) {
+  @end_candidacy(:connection_changed, edit out)
   @link = :comparing
   out.tell_peer(:hello(@summary()))
 }
@@ -82,6 +83,7 @@ fn Server.finish_if_copied(edit self, edit out: Outbox) {
   if not @disk.marks.is_empty() { return }
   out.decide(:resynchronized(@disk.next_generation(@side)))
   @link = :in_sync
+  @is_backed = false
   @disk.begin_shared(@side, peer_generation)
   out.tell_peer(:finish(@disk.history))
 }

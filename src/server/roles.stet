@@ -8,15 +8,16 @@ fn Server.promotion_refusal(self) -> Refusal? {
   if @role is :candidate { return :asked_already }
   match @link {
     :comparing => :comparing
-    :apart | :stopped(_) => :no_quorum
+    :apart | :stopped(_) => if @has_tiebreaker { none } else { :no_quorum }
     :source(_) | :target | :in_sync => none
   }
 }
 
+// A candidate asks its peer if it can. Otherwise its next report asks the tiebreaker.
 fn Server.promote(edit self, edit out: Outbox) {
   if @promotion_refusal() is some(refusal) { return out.decide(:refused(:promotion, refusal)) }
   @role = :candidate
-  out.tell_peer(:may_i_lead)
+  if not @is_without_peer() { out.tell_peer(:may_i_lead) }
 }
 
 // If both ask at once, both are refused.
@@ -52,5 +53,6 @@ fn Server.step_down(edit self, edit out: Outbox) {
   if @role is :primary { out.decide(:stepped_down) }
   @abandon_writes(edit out)
   @role = :secondary
+  @is_backed = false
   @disk.clear_journal()
 }

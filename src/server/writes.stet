@@ -16,6 +16,7 @@ fn Server.start_writes(edit self, edit out: Outbox) -> ignorable Delay? {
     match @link {
       :source(_) | :in_sync => if not @mirror(write, edit out) { return :journal_full }
       :comparing => return :comparing
+      :apart | :stopped(_) if @is_backed => @write_alone(write, edit out)
       :apart | :stopped(_) | :target => return :no_backing
     }
 
@@ -23,6 +24,12 @@ fn Server.start_writes(edit self, edit out: Outbox) -> ignorable Delay? {
   }
 
   none
+}
+
+fn Server.write_alone(edit self, write: Write, edit out: Outbox) {
+  @disk.mark([write.block])
+  @disk.write(write)
+  out.decide(:acknowledged(write, true))
 }
 
 // Returns false, and does nothing, if there's no room in the journal.
@@ -57,7 +64,7 @@ fn Server.store_write(edit self, write: Write, edit out: Outbox) {
 // The peer answers writes in the order that they were sent.
 fn Server.confirm_write(edit self, edit out: Outbox) {
   write = @in_flight.pop_front() else panic("the peer only answers a write that it was sent")
-  out.decide(:acknowledged(write))
+  out.decide(:acknowledged(write, false))
 }
 
 // The peer may or may not have the writes in flight, so they're marked, and wait to be made again.

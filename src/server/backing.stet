@@ -1,0 +1,61 @@
+// How a server that's without its peer deals with the tiebreaker.
+part of server
+
+fn Server.is_without_peer(self) -> Bool { @link is :apart | :stopped(_) }
+
+fn Server.status(self) -> Status {
+  request: Request = if not @is_without_peer() {
+    :nothing
+  } else if @role is :secondary {
+    :news
+  } else {
+    :backing
+  }
+
+  Status { generation: @disk.generation(), is_alone: @disk.is_alone, request }
+}
+
+fn Server.report(edit self, edit out: Outbox) {
+  status = @status()
+  if not @has_tiebreaker or @reported == status { return }
+  @reported = status
+  out.messages.push(:status(status))
+}
+
+fn Server.lose_tiebreaker(edit self, edit out: Outbox) {
+  out.decide(:lost_tiebreaker)
+  @has_tiebreaker = false
+  @reported = none
+  @is_backed = false
+  if @is_without_peer() { @end_candidacy(:connection_changed, edit out) }
+}
+
+// A ruling may arrive late. If the peer is back, the histories settle the matter instead, and
+// losing the peer again brings a new report and a new ruling.
+fn Server.hear_ruling(edit self, ruling: Ruling, edit out: Outbox) {
+  if not @is_without_peer() or @disk.generation() != ruling.generation { return }
+  match ruling.verdict {
+    :backed => @use_backing(edit out)
+    :outdated => {
+      @end_candidacy(:outdated, edit out)
+      @outdate(edit out)
+    }
+    :vote_taken => {
+      @end_candidacy(:vote_taken, edit out)
+      @step_down(edit out)
+    }
+    :unsure => @end_candidacy(:tiebreaker_unsure, edit out)  // A primary goes on waiting.
+  }
+}
+
+// The new generation is on disk before any write that the peer won't have.
+fn Server.use_backing(edit self, edit out: Outbox) {
+  if @role is :secondary { return }
+  if not @disk.is_alone {
+    out.decide(:went_alone(@disk.next_generation(@side)))
+    @disk.begin_alone(@side)
+  }
+
+  @is_backed = true
+  if @role is :candidate { @take_lead(edit out) }
+}
