@@ -4,6 +4,7 @@
 - **Does "diskless" mean that the tiebreaker forgets?** Taken as yes. After a restart it gives no new vote until it has heard from both servers.
 - **Who starts a failover?** Taken as an operator, by `promote`. A primary that loses its peer asks for backing by itself.
 - **Where is a disk "recorded as outdated"?** On the disk itself, once the tiebreaker or its peer has told it. A disk that hasn't been told yet is stopped by the tiebreaker's vote and by the histories.
+- **What may the operator do about unrelated histories?** Only discard the disk that came from another volume. Nothing forces a promotion or discards this volume's own disk, since either could lose acknowledged writes.
 
 ## Rules that must always hold
 1. A write that I was told is saved is never lost, unless a later write replaces it.

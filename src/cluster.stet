@@ -14,6 +14,8 @@ pub type Step =
   | crash(Node)
   | crash_after(Side, updates: Count)
   | restart(Node)
+  | swap(Side)
+  | discard(Side)
   | cut(Route)
   | heal(Route)
   | time_out(Route)
@@ -60,6 +62,8 @@ pub fn Cluster.play(edit self, step: Step) -> List<Entry> {
     :crash(node) => if @check_running(node, edit log) { @crash(node, :crashed, edit log) }
     :crash_after(side, updates) => @server(side).fail_power_after(updates)
     :restart(node) => @restart(node, edit log)
+    :swap(side) => @swap(side, edit log)
+    :discard(side) => @order(side, :discard, edit log)
     :cut(route) => @network.cut(route)
     :heal(route) => @network.heal(route)
     :time_out(route) => @network.time_out(route)
@@ -106,6 +110,25 @@ fn Cluster.restart(edit self, node: Node, edit log: List<Entry>) {
   log.push(Entry { node, decision: :restarted })
   @network.start(node)
   if node.side is some(side) { @run(side, :started, edit log) }
+}
+
+// Whether this disk is fit to carry the volume on. Only the simulation can see both disks at once.
+pub fn Cluster.is_current(self, side: Side) -> Bool {
+  disk = @server(side).disk
+  generation = disk.generation() else return false
+  other = @server(side.other()).disk.generation()
+  not disk.is_outdated and not (other is some(theirs) and theirs.number > generation.number)
+}
+
+// No rules could survive the loss of the only current disk, so that failure isn't simulated.
+fn Cluster.swap(edit self, side: Side, edit log: List<Entry>) {
+  node = node_of(side)
+  if @network.is_running(node) { return ignore(node, :not_down, edit log) }
+  if not @is_current(side.other()) { return ignore(node, :only_copy, edit log) }
+  log.push(Entry { node, decision: :swapped })
+  @network.lose_sent(node)
+  disk = Disk.foreign(@a.disk.geometry)
+  @server(side) = Server.new(side, disk)
 }
 
 fn Cluster.deliver_some(edit self, route: Route, packets: Count, edit log: List<Entry>) {

@@ -9,6 +9,8 @@ pub type Decision =
   | lost_power
   | restarted
   | ignored(Mishap)
+  | swapped
+  | discarded
   | lost_peer
   | lost_tiebreaker
   | ruled(Ruling)
@@ -37,10 +39,13 @@ pub table Delay | text: Str {
 }
 
 // What an operator can ask of a server.
-pub type Order = promotion | demotion
+pub type Order = promotion | demotion | discarding
 
 pub table Refusal    | text: Str {
   outdated           | "its disk is outdated"
+  foreign            | "its disk belongs to another volume"
+  not_stopped        | "no copy is stopped for an operator"
+  not_foreign        | "its disk holds this volume"
   primary_already    | "it is the primary already"
   asked_already      | "it is waiting for an answer already"
   not_primary        | "it isn't the primary"
@@ -57,6 +62,8 @@ pub table Refusal    | text: Str {
 pub table Mishap | text: Str {
   down           | "is down"
   running        | "is running already"
+  not_down       | "has to be down for a swap"
+  only_copy      | "has the only current copy of the volume"
   no_packet      | "has nothing to receive from there"
 }
 
@@ -72,6 +79,8 @@ fn describe(decision: Decision) -> Text {
     :lost_power => "loses power just after a disk update"
     :restarted => "restarts"
     :ignored(mishap) => "{mishap.text}, so nothing happens"
+    :swapped => "now has a disk from another volume"
+    :discarded => "discards its disk's history, and marks every block"
     :lost_peer => "loses its peer"
     :lost_tiebreaker => "loses the tiebreaker"
     :ruled(ruling) => describe_ruling(ruling)

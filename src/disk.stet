@@ -28,7 +28,20 @@ pub fn Disk.new(geometry: Geometry) -> Disk {
   Disk { geometry, blocks: List.filled(geometry.blocks, Content.empty), history: [first] }
 }
 
-pub fn Disk.generation(self) -> Generation? { @history.last() }
+// A disk out of some other machine, with data and a history of its own.
+pub fn Disk.foreign(geometry: Geometry) -> Disk {
+  generation = Generation { volume: :foreign, number: 7, author: :a }
+  Disk { geometry, blocks: List.filled(geometry.blocks, Content.foreign), history: [generation] }
+}
+
+pub fn Disk.is_foreign(self) -> Bool {
+  @history.last() is some(current) and current.volume is :foreign
+}
+
+// Its generation of our volume. A blank or foreign disk has none.
+pub fn Disk.generation(self) -> Generation? {
+  if @is_foreign() { none } else { @history.last() }
+}
 
 pub fn Disk.fail_power_after(edit self, updates: Count?) { @updates_until_power_cut = updates }
 
@@ -94,8 +107,16 @@ pub fn Disk.outdate(edit self) {
   @end_update()
 }
 
+// Makes it a blank disk that needs every block.
+pub fn Disk.forget_history(edit self) {
+  @history.clear()
+  @is_outdated = true
+  for block in 0..@geometry.blocks { @marks.add(block) }
+  @end_update()
+}
+
 pub fn Disk.next_generation(self, author: Side) -> Generation {
-  current = @generation() else panic("a blank disk is outdated, so it never begins a generation")
+  current = @generation() else panic("a blank or foreign disk never leads, and is never the source")
   Generation { volume: current.volume, number: current.number + 1, author }
 }
 

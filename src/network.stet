@@ -138,6 +138,15 @@ pub fn Network.stop(edit self, node: Node) {
   }
 }
 
+// Loses whatever a machine sent before it stopped.
+pub fn Network.lose_sent(edit self, node: Node) {
+  require not @is_running(node)
+
+  for route in routes {
+    if route.from == node { @channels[route.channel()].sever() }
+  }
+}
+
 pub fn Network.start(edit self, node: Node) {
   @is_up[Int(node)] = true
   @connect()

@@ -51,6 +51,8 @@ fn parse_step(words: [Str], geometry: Geometry) -> Step {
     ["crash", name] => :crash(parse_node(name))
     ["crash", name, "after", updates] => :crash_after(parse_side(name), parse_count(updates))
     ["restart", name] => :restart(parse_node(name))
+    ["swap", name] => :swap(parse_side(name))
+    ["discard", name] => :discard(parse_side(name))
     ["cut", from, to] => :cut(parse_route(from, to))
     ["heal", from, to] => :heal(parse_route(from, to))
     ["timeout", from, to] => :time_out(parse_route(from, to))
@@ -102,6 +104,8 @@ pub fn format(command: Command) -> Text {
     :crash(node) => "crash {node.name}"
     :crash_after(side, updates) => "crash {side.name} after {updates}"
     :restart(node) => "restart {node.name}"
+    :swap(side) => "swap {side.name}"
+    :discard(side) => "discard {side.name}"
     :cut(route) => "cut {ends(route)}"
     :heal(route) => "heal {ends(route)}"
     :time_out(route) => "timeout {ends(route)}"

@@ -49,6 +49,7 @@ pub type Input =
   | ruling(Ruling)
   | promote
   | demote
+  | discard
   | write(Write)
 
 pub data Outbox { messages: List<Message> = [], decisions: List<Decision> = [] }
@@ -79,6 +80,7 @@ pub fn Server.handle(edit self, input: Input, edit out: Outbox) {
     :ruling(ruling) => @hear_ruling(ruling, edit out)
     :promote => @promote(edit out)
     :demote => @demote(edit out)
+    :discard => @discard(edit out)
     :write(write) => @accept_write(write, edit out)
   }
 
@@ -89,6 +91,10 @@ pub fn Server.handle(edit self, input: Input, edit out: Outbox) {
 fn Server.hear_peer(edit self, message: PeerMessage, edit out: Outbox) {
   match (@link, message) {
     (:comparing, :hello(theirs)) => @compare(theirs, edit out)
+    (:stopped(_), :hello(theirs)) => {  // An operator has discarded the peer's history.
+      @greet(edit out)
+      @compare(theirs, edit out)
+    }
     (:source(_), :ready(marks)) => @start_copy(marks, edit out)
     (:target, :block(block, content)) => @receive_block(block, content, edit out)
     (:source(_), :block_stored(block)) => @confirm_block(block, edit out)

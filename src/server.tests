@@ -149,3 +149,36 @@ test "a write during a copy isn't overwritten by it" {
   tell(edit cluster, "write a 0 y; release")
   expect disks(cluster) == "y . . . . . / y . . . . ."
 }
+
+const swapped = "promote a; write a 0 x; crash b; swap b"
+
+test "unrelated histories stop the copy, and the primary carries on" {
+  var cluster = after(swapped)
+  lines = tell(edit cluster, "restart b; write a 1 y; promote b; discard a")
+  expect lines.has("a: stops the copy for an operator: the histories are unrelated")
+  expect lines.has("b: stops the copy for an operator: the histories are unrelated")
+  expect lines.has("b: refuses promotion: its disk belongs to another volume")
+  expect lines.has("a: refuses discarding: its disk holds this volume")
+  expect disks(cluster) == "x y . . . . / ? ? ? ? ? ?"
+}
+
+test "once the operator discards the foreign disk, every block is copied" {
+  var cluster = after("{swapped}; restart b")
+  expect tell(edit cluster, "discard b").has("a: copies blocks 0-5")
+  expect disks(cluster) == "x . . . . . / x . . . . ."
+  expect tell(edit cluster, "discard b")
+    == ["b: refuses discarding: no copy is stopped for an operator"]
+}
+
+test "a full copy resumes where a power cut stopped it" {
+  var cluster = after("{swapped}; restart b; crash b after 6; discard b")
+  expect disks(cluster) == "x . . . . . / x . . ? ? ?"
+  expect tell(edit cluster, "restart b").has("a: copies blocks 2-5")
+  expect disks(cluster) == "x . . . . . / x . . . . ."
+}
+
+test "a swap needs a server that's down, and a current disk in the other" {
+  expect decided("", "swap b") == ["b: has to be down for a swap, so nothing happens"]
+  expect decided("promote a; crash b; crash a", "swap a")
+    == ["a: has the only current copy of the volume, so nothing happens"]
+}

@@ -93,3 +93,18 @@ fn Server.adopt(edit self, generations: [Generation], edit out: Outbox) {
   @disk.adopt(copy generations)
   @link = :in_sync
 }
+
+// Discarding this volume's own disk could lose acknowledged writes, so nobody may.
+fn Server.discard_refusal(self) -> Refusal? {
+  if @link is not :stopped(_) { return :not_stopped }
+  if not @disk.is_foreign() { return :not_foreign }
+  none
+}
+
+// The operator's answer to unrelated histories. The servers then meet again.
+fn Server.discard(edit self, edit out: Outbox) {
+  if @discard_refusal() is some(refusal) { return out.decide(:refused(:discarding, refusal)) }
+  out.decide(:discarded)
+  @disk.forget_history()
+  @greet(edit out)
+}

@@ -4,6 +4,7 @@ part of server
 // Why this server can't even ask to be promoted, if it can't.
 fn Server.promotion_refusal(self) -> Refusal? {
   if @disk.is_outdated { return :outdated }
+  if @disk.is_foreign() { return :foreign }
   if @role is :primary { return :primary_already }
   if @role is :candidate { return :asked_already }
   match @link {
