@@ -1,3 +1,4 @@
+import ./audit { Audit }
 import ./volume { Block, Write }
 
 // A new disk on which these blocks have been written, and marked.
@@ -49,4 +50,24 @@ test "a copy resumes after a power cut at any disk update" {
   cluster.lines(:restart(node_of(side)))
   expect cluster.a.disk == cluster.b.disk
   expect cluster.a.disk.blocks.map(content => "{content}").join(" ") == ". new new . . ."
+}
+
+test "the audit notices a difference that no mark covers" {
+  var forgetful = disk_with("x", [1])
+  forgetful.unmark(1)
+  var cluster = Cluster.with_disks(forgetful, disk_with("x", []))
+  expect Audit.new().inspect(cluster) fails :hidden_difference
+  cluster.lines(:release)
+  expect Audit.new().inspect(cluster) fails :disks_differ
+}
+
+test "two outdated disks stop the copy, and the audit notices" {
+  var outdated = disk_with("x", [1])
+  outdated.outdate()
+  var cluster = Cluster.with_disks(outdated, outdated)
+  expect cluster.lines(:release) == [
+    "b: stops the copy for an operator: the only possible source is outdated",
+    "a: stops the copy for an operator: the only possible source is outdated",
+  ]
+  expect Audit.new().inspect(cluster) fails :no_current_disk
 }

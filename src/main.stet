@@ -22,6 +22,7 @@ data Play { file: cli.File? }
 Options is cli.Cli { mode as "COMMAND" }
 Play is cli.Cli { file as "FILE" }
 
+const rule_broken: u8 = 1
 const bad_input: u8 = 2
 const output_lost: u8 = 3
 
@@ -43,7 +44,7 @@ fn play(geometry: Geometry, file: cli.File?) -> u8 {
     return complain(output_lost, "the output is incomplete: {e}")
   }
 
-  0
+  if session.breach is none { 0 } else { rule_broken }
 }
 
 fn main() -> u8 {

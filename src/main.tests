@@ -20,6 +20,7 @@ test "a script's decisions are printed, and then both disks" with scenarios {
     block  0  1  2
     a      .  .  .
     b      .  .  .
+    audit: every rule held; 0 acknowledged writes, none lost; the disks match
 
     """
   with_tool(() => {

@@ -1,22 +1,54 @@
-// One run of the command: a cluster, and the transcript of what happens to it.
-import ./cluster { Cluster }
+// One run of the command: a cluster, its audit, and the transcript of what happens to it.
+import ./audit { Audit, Breach }
+import ./cluster { Cluster, Step }
 import ./report
 import ./script { Command }
 import ./volume { Geometry }
 
-pub type Session { pub readonly cluster: Cluster }
+pub type Session {
+  pub readonly cluster: Cluster,
+  audit: Audit = Audit.new(),
+  // The first rule that the audit saw broken, which would be a bug in this program.
+  pub readonly breach: Breach? = none,
+}
 
 pub fn Session.new(geometry: Geometry) -> Session { Session { cluster: Cluster.new(geometry) } }
 
 // Returns this command's part of the transcript.
 pub fn Session.run(edit self, command: Command) -> Text {
-  var text = "> {script.format(command)}\n"
-  match command {
-    :show => text.add(report.picture(@cluster))
-    :step(step) => for entry in @cluster.play(step) { text.add("  {entry}\n") }
+  "> {script.format(command)}\n" + match command {
+    :show => report.picture(@cluster)
+    :step(step) => @play(step)
+  }
+}
+
+fn Session.play(edit self, step: Step) -> Text {
+  log = @cluster.play(step)
+  var text = ""
+  for entry in log {
+    text.add("  {entry}\n")
+    @audit.observe(entry) catch breach { @record(breach) }
   }
 
+  if log.any(entry => entry.decision is :resynchronized(_) | :promoted) { @inspect() }
   text
 }
 
-pub fn Session.finish(self) -> Text { "\n{report.picture(@cluster)}" }
+fn Session.inspect(edit self) {
+  @audit.inspect(@cluster) catch breach { @record(breach) }
+}
+
+fn Session.record(edit self, breach: Breach) { @breach = @breach else breach }
+
+// Returns the end of the transcript.
+pub fn Session.finish(edit self) -> Text {
+  @inspect()
+  "\n{report.picture(@cluster)}audit: {@verdict()}\n"
+}
+
+fn Session.verdict(self) -> Text {
+  if @breach is some(breach) { return "FAILED: {breach.text}" }
+  writes = @audit.acknowledged.with_noun("acknowledged write", "acknowledged writes")
+  disks = if @cluster.a.disk.blocks == @cluster.b.disk.blocks { "match" } else { "differ" }
+  "every rule held; {writes}, none lost; the disks {disks}"
+}

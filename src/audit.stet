@@ -1,0 +1,99 @@
+// Watches a cluster from outside, and checks the rules in NOTES.md. It works from the decisions and
+// the disks, and calls none of the rules that it judges.
+import ./cluster { Cluster }
+import ./decisions { Decision, Entry }
+import ./disk { Disk }
+import ./volume { Block, Side }
+
+pub table Breach    | text: Str {
+  write_lost        | "an acknowledged write is missing from a current disk"
+  no_current_disk   | "neither disk is current"
+  disks_differ      | "the disks differ after a resynchronization"
+  outdated_used     | "an outdated or foreign disk was promoted or copied from"
+  both_alone        | "both servers carried on alone"
+  not_backed        | "a server carried on alone without backing"
+  hidden_difference | "the disks differ in a block that no mark or journal covers"
+  unrelated_copied  | "a foreign disk was overwritten without an operator"
+}
+
+type Standing = sharing | alone | outdated | foreign
+
+pub type Audit {
+  // The number of the newest acknowledged write to each block that has had one.
+  newest: Map<Block, Size> = Map(),
+  pub readonly acknowledged: Size = 0,
+  standings: [Standing; 2] = [Standing.sharing; 2],
+  // The number of the generation in which each server was last backed.
+  backed_in: [Size?; 2] = [none, none],
+}
+
+pub fn Audit.new() -> Audit { Audit {} }
+
+pub fn Audit.observe(edit self, entry: Entry) {
+  if entry.node.side is some(side) {
+    @observe_server(side, entry.decision)
+  } else if entry.decision is :ruled(ruling) and ruling.verdict is :backed {
+    @backed_in[Int(ruling.side)] = ruling.generation.number
+  }
+}
+
+fn Audit.observe_server(edit self, side: Side, decision: Decision) {
+  other = @standings[Int(side.other())]
+  edit standing = @standings[Int(side)]
+  match decision {
+    :acknowledged(write, is_alone) => {
+      if is_alone and standing is not :alone { fail Breach.not_backed }
+      @acknowledged += 1
+      @newest[write.block] = max(@newest.get(write.block) else 0, write.id)
+    }
+    :went_alone(generation) => {
+      if other is :alone { fail Breach.both_alone }
+      if standing is :outdated | :foreign { fail Breach.outdated_used }
+      if @backed_in[Int(side)] != generation.number - 1 { fail Breach.not_backed }
+      standing = :alone
+    }
+    :promoted | :copying(_) => if standing is :outdated | :foreign { fail Breach.outdated_used }
+    :copied(_, _) => if standing is :foreign { fail Breach.unrelated_copied }
+    :outdated => if standing is not :foreign { standing = :outdated }
+    :discarded => standing = :outdated
+    :swapped => standing = :foreign
+    :resynchronized(_) => standing = :sharing
+    else => {}
+  }
+}
+
+// Reads every block of both disks.
+pub fn Audit.inspect(self, cluster: Cluster) {
+  (a, b) = (cluster.a.disk, cluster.b.disk)
+  if not may_lead(a, b) and not may_lead(b, a) { fail Breach.no_current_disk }
+  if may_lead(a, b) { @check_writes(a) }
+  if may_lead(b, a) { @check_writes(b) }
+  if a.is_foreign() or b.is_foreign() { return }
+
+  is_at_rest =
+    cluster.a.link is :in_sync and cluster.b.link is :in_sync and cluster.network.is_quiet()
+  for block in 0..a.blocks.size {
+    if a.blocks[block] == b.blocks[block] { continue }
+    if is_at_rest { fail Breach.disks_differ }
+    if not remembers(a, block) and not remembers(b, block) { fail Breach.hidden_difference }
+  }
+}
+
+fn may_lead(disk: Disk, other: Disk) -> Bool {
+  own = disk.generation() else return false
+  not disk.is_outdated
+    and not other.history.any(theirs => theirs.volume is :ours and theirs.number > own.number)
+}
+
+// Each block holds its newest acknowledged write, or one that a client made after that.
+fn Audit.check_writes(self, disk: Disk) {
+  for block, id in @newest {
+    if not (disk.blocks[block] is :written(write) and write.block == block and write.id >= id) {
+      fail Breach.write_lost
+    }
+  }
+}
+
+fn remembers(disk: Disk, block: Block) -> Bool {
+  disk.marks.has(block) or disk.journal.has(block / disk.geometry.region_size)
+}

@@ -1,0 +1,57 @@
+// The real rules never breach the audit, so these tests feed it false reports.
+import ./history { Generation }
+import ./network { Node }
+import ./stories { after }
+import ./tiebreaker { Ruling }
+import ./volume { Write }
+
+const g1 = Generation { volume: :ours, number: 1, author: :a }
+const g2 = Generation { volume: :ours, number: 2, author: :a }
+
+fn hearing(reports: [(Node, Decision)]) -> Audit {
+  var audit = Audit.new()
+  for (node, decision) in reports { audit.observe(Entry { node, decision }) }
+  audit
+}
+
+fn backing(side: Side) -> (Node, Decision) {
+  (:t, :ruled(Ruling { side, generation: g1, verdict: :backed }))
+}
+
+fn acknowledging(id: Size) -> Audit {
+  hearing([(:a, :acknowledged(Write { id, block: 0, value: "x" }, false))])
+}
+
+test "it notices a lost write, but allows a later one" {
+  cluster = after("promote a; write a 0 x; write a 0 x")
+  expect acknowledging(each(1, 2)).inspect(cluster) succeeds
+  expect acknowledging(3).inspect(cluster) fails :write_lost
+  expect acknowledging(1).inspect(after("")) fails :write_lost
+}
+
+test "it notices an outdated or foreign disk in use" {
+  unfit = each(Decision.outdated, Decision.swapped)
+  use = each(Decision.promoted, Decision.copying([]), Decision.went_alone(g2))
+  expect hearing([backing(:a), (:a, unfit), (:a, use)]) fails :outdated_used
+}
+
+test "it notices a server that's alone without the right to be" {
+  write = Write { id: 1, block: 0, value: "x" }
+  expect hearing([(:a, :acknowledged(write, true))]) fails :not_backed
+  expect hearing([backing(:b), (:a, :went_alone(g2))]) fails :not_backed
+  expect hearing([
+    backing(:a),
+    backing(:b),
+    (:a, :went_alone(g2)),
+    (:b, :went_alone(g2)),
+  ]) fails :both_alone
+}
+
+test "it notices a copy onto a foreign disk" {
+  expect hearing([
+    (:b, :swapped),
+    (:b, :outdated),
+    (:b, :copied(0, :empty)),
+  ]) fails :unrelated_copied
+  expect hearing([(:b, :swapped), (:b, :discarded), (:b, :copied(0, :empty))]) succeeds
+}
