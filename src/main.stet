@@ -1,7 +1,9 @@
 // The command line. Only this module reads or prints anything.
 import cli
 import io
+import random
 import system
+import ./chaos
 import ./script
 import ./session { Session }
 import ./volume { Count, Geometry }
@@ -15,12 +17,19 @@ data Options {
 }
 
 type Mode =
-  | play(Play)  // play a script from FILE, or from standard input
+  | play(Play)      // play a script from FILE, or from standard input
+  | random(Chance)  // play random failures, and then repair everything
 
 data Play { file: cli.File? }
 
+data Chance {
+  seed: Int = 1,     // the same seed gives the same run
+  steps: Size = 40,  // steps before the repairs
+}
+
 Options is cli.Cli { mode as "COMMAND" }
 Play is cli.Cli { file as "FILE" }
+Chance is cli.Cli
 
 const rule_broken: u8 = 1
 const bad_input: u8 = 2
@@ -30,21 +39,42 @@ fn complain(exit_code: u8, message: Str) -> u8 {
   io.report(exit_code, "mirror: {system.unquoted_line(message)}")
 }
 
-fn play(geometry: Geometry, file: cli.File?) -> u8 {
-  input = io.reader_or_stdin(file?.path()).read_all() catch e { return complain(bad_input, "{e}") }
-  commands = script.parse(input, geometry) catch bad {
-    return complain(bad_input, "line {bad.number}: {bad.problem.message}")
-  }
-
+// Prints what `scene` adds to the transcript, and then its ending.
+fn transcribe(
+  geometry: Geometry,
+  scene: fn(edit Session, fn([u8]) fails io.Error) fails io.Error,
+) -> u8 {
   var session = Session.new(geometry)
   io.with_stdout(print => {
-    for command in commands { print(session.run(command)) }
+    scene(edit session, print)
     print(session.finish())
   }) catch e {
     return complain(output_lost, "the output is incomplete: {e}")
   }
 
   if session.breach is none { 0 } else { rule_broken }
+}
+
+fn play_script(geometry: Geometry, file: cli.File?) -> u8 {
+  input = io.reader_or_stdin(file?.path()).read_all() catch e { return complain(bad_input, "{e}") }
+  commands = script.parse(input, geometry) catch bad {
+    return complain(bad_input, "line {bad.number}: {bad.problem.message}")
+  }
+
+  transcribe(geometry, (edit session, print) => {
+    for command in commands { print(session.run(command)) }
+  })
+}
+
+fn play_random(geometry: Geometry, options: Chance) -> u8 {
+  var rng = random.new(options.seed)
+  transcribe(geometry, (edit session, print) => {
+    for _ in 0..options.steps {
+      print(session.run(:step(chaos.next_step(session.cluster, edit rng))))
+    }
+
+    while chaos.next_repair(session.cluster) is some(step) { print(session.run(:step(step))) }
+  })
 }
 
 fn main() -> u8 {
@@ -56,6 +86,7 @@ fn main() -> u8 {
   }
 
   match options.mode {
-    :play(source) => play(geometry, source.file)
+    :play(source) => play_script(geometry, source.file)
+    :random(chance) => play_random(geometry, chance)
   }
 }

@@ -46,3 +46,13 @@ test "a reader that goes away ends the tool with 141" with scenarios {
     expect process.wait_for_exit(1m) == 141
   })
 }
+
+test "a random run ends repaired, and its commands replay it" with scenarios {
+  with_tool(() => {
+    run = run_command("random --seed {each(1..4)} --steps 100")
+    expect run.exit_code == 0 and run.stdout.ends_with("none lost; the disks match\n")
+    commands = run.stdout.lines().filter_map(line => line.strip_prefix("> "))
+    expect commands.size >= 100
+    expect run_command("play", input: commands.join("\n")) == run
+  })
+}

@@ -1,5 +1,7 @@
 // Helpers for tests that tell a story in a script's words.
-import ./cluster { Cluster }
+import ./audit { Audit }
+import ./chaos
+import ./cluster { Cluster, Step }
 import ./script
 import ./volume { Geometry }
 
@@ -31,4 +33,39 @@ pub fn decided(background: Str, commands: Str) -> List<Text> {
 pub fn disks(cluster: Cluster) -> Text {
   rows = [cluster.a, cluster.b].map(server => server.disk.blocks.map(content => "{content}"))
   rows.map(row => row.join(" ")).join(" / ")
+}
+
+// A cluster that's audited in full after every step.
+pub data Watched { cluster: Cluster, audit: Audit }
+
+pub fn Watched.new(geometry: Geometry) -> Watched {
+  Watched { cluster: Cluster.new(geometry), audit: Audit.new() }
+}
+
+pub fn Watched.play(edit self, step: Step) {
+  for entry in @cluster.play(step) { @audit.observe(entry) }
+  @audit.inspect(@cluster)
+}
+
+fn Watched.repair(edit self) {
+  while chaos.next_repair(@cluster) is some(step) { @play(step) }
+}
+
+// Once everything is mended, the disks match, nothing is left over, and a client can write.
+pub fn Watched.expect_recovery(edit self) {
+  @repair()
+  for server in [@cluster.a, @cluster.b] {
+    expect server.link == :in_sync and server.role != :candidate
+    expect server.disk.marks.is_empty() and not server.disk.is_outdated
+    expect server.in_flight.is_empty() and server.waiting.is_empty()
+  }
+
+  expect @cluster.a.disk.blocks == @cluster.b.disk.blocks
+  expect @cluster.a.role == :secondary or @cluster.b.role == :secondary
+
+  // A crash also calls off any power cut that's still to come.
+  for step in [Step.crash(:a), :crash(:b), :restart(:a), :restart(:b), :promote(:b)] { @play(step) }
+  earlier = @audit.acknowledged
+  @play(:write(:b, 0, "last"))
+  expect @audit.acknowledged == earlier + 1
 }
