@@ -1,5 +1,6 @@
 // Watches a cluster from outside, and checks the rules in NOTES.md. It works from the decisions and
 // the disks, and calls none of the rules that it judges.
+import bytes { Bytes }
 import ./cluster { Cluster }
 import ./decisions { Decision, Entry }
 import ./disk { Disk }
@@ -26,6 +27,8 @@ pub type Audit {
   // The number of the generation in which each server was last backed.
   backed_in: [Size?; 2] = [none, none],
 }
+
+pub Audit is Bytes
 
 pub fn Audit.new() -> Audit { Audit {} }
 

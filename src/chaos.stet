@@ -62,7 +62,8 @@ fn steps_for(move: Move, cluster: Cluster, edit rng: Rng) -> List<Step> {
   }
 }
 
-fn repairs(cluster: Cluster) -> List<Step> {
+// Each thing that an operator could mend now.
+pub fn repairs(cluster: Cluster) -> List<Step> {
   var steps = List<Step>()
   for node in Node.all {
     if not cluster.network.is_running(node) { steps.push(:restart(node)) }

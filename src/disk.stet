@@ -2,6 +2,7 @@
 //
 // Each update is atomic and durable, and the power can fail after any one of them. So the order of
 // a server's updates matters, as it does on a real disk.
+import bytes { Bytes }
 import ./history { Generation }
 import ./volume { Block, Content, Count, Geometry, Region, Side, Write }
 
@@ -21,6 +22,8 @@ pub type Disk {
   pub readonly journal: List<Region> = [],
   updates_until_power_cut: Count? = none,
 }
+
+pub Disk is Bytes
 
 // One half of a new volume.
 pub fn Disk.new(geometry: Geometry) -> Disk {

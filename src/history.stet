@@ -1,4 +1,5 @@
 // Generations, and the rule that decides from two disks' histories which way to copy.
+import bytes { Bytes }
 import ./volume { Side }
 
 // Stands for the random identifier that a volume gets when it's created.
@@ -7,6 +8,8 @@ pub type Volume = ours | foreign
 // A stretch of a volume's life. One begins when a server carries on alone, and another when a
 // resynchronization ends.
 pub data Generation { volume: Volume, number: Size, author: Side }
+
+pub Generation is Bytes
 
 pub Generation is Shown {
   fn text(self) -> Text {

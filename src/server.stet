@@ -4,6 +4,7 @@
 // The power can fail after any disk update, which ends the call with a PowerCut.
 part server/backing, server/resync, server/roles, server/writes
 
+import bytes { Bytes }
 import ./decisions { Decision, Delay, Refusal }
 import ./disk { Disk }
 import ./history { Generation, Obstacle, Summary }
@@ -38,6 +39,8 @@ pub type Server {
   // Writes that are next in line, oldest first.
   pub readonly waiting: Deque<Write> = Deque(),
 }
+
+pub Server is Bytes
 
 pub type Input =
   | started

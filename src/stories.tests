@@ -1,15 +1,22 @@
 // Helpers for tests that tell a story in a script's words.
+import bytes { Bytes }
 import ./audit { Audit }
 import ./chaos
 import ./cluster { Cluster, Step }
 import ./script
 import ./volume { Geometry }
 
-// Plays commands that are separated by semicolons, and returns what was decided.
+// Reads commands that are separated by semicolons.
+pub fn steps_in(commands: Str, geometry: Geometry) -> List<Step> {
+  script.parse(commands.replace(";", "\n"), geometry).filter_map(command => {
+    if command is :step(step) { step } else { none }
+  })
+}
+
+// Plays the commands, and returns what was decided.
 pub fn tell(edit cluster: Cluster, commands: Str) -> ignorable List<Text> {
   var lines = List<Text>()
-  for command in script.parse(commands.replace(";", "\n"), cluster.a.disk.geometry) {
-    :step(step) = command else continue
+  for step in steps_in(commands, cluster.a.disk.geometry) {
     for entry in cluster.play(step) { lines.push("{entry}") }
   }
 
@@ -37,6 +44,8 @@ pub fn disks(cluster: Cluster) -> Text {
 
 // A cluster that's audited in full after every step.
 pub data Watched { cluster: Cluster, audit: Audit }
+
+pub Watched is Bytes
 
 pub fn Watched.new(geometry: Geometry) -> Watched {
   Watched { cluster: Cluster.new(geometry), audit: Audit.new() }
