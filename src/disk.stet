@@ -95,6 +95,10 @@ pub fn Disk.activate(edit self, region: Region, retiring: Region?) {
 }
 
 pub fn Disk.journaled_blocks(self) -> List<Block> {
+  claim every block: Block {
+    if block < @geometry.blocks and @journal.has(@geometry.region_of(block)) { result.has(block) }
+  }
+
   @journal.sorted().flat_map(region => @geometry.blocks_in(region))
 }
 

@@ -39,6 +39,17 @@ pub type Server {
   // Writes that are next in line, oldest first.
   pub readonly waiting: Deque<Write> = Deque(),
 }
+  // A server whose disk is outdated is never the primary, and never the source of a copy.
+  claim if @disk.is_outdated { @role is :secondary and @link is not :source(_) | :in_sync }
+
+  // The target of a copy is never the primary.
+  claim if @link is :target { @role is :secondary }
+
+  // Only a primary counts as backed, and only once its disk records that it's alone.
+  claim if @is_backed { @role is :primary and @disk.is_alone }
+
+  // The journal covers every write in flight.
+  claim @in_flight.all(write => @disk.journal.has(@disk.geometry.region_of(write.block)))
 
 pub Server is Bytes
 

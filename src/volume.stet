@@ -18,6 +18,10 @@ pub fn Geometry.region_of(self, block: Block) -> Region { block / @region_size }
 
 // The last region may be shorter than the others.
 pub fn Geometry.blocks_in(self, region: Region) -> List<Block> {
+  claim every block: Block {
+    if block < @blocks and @region_of(block) == region { result.has(block) }
+  }
+
   first = region * @region_size
   var blocks = List<Block>()
   for block in first..min(first + @region_size, @blocks) { blocks.push(block) }

@@ -56,6 +56,6 @@ fn Server.use_backing(edit self, edit out: Outbox) {
     @disk.begin_alone(@side)
   }
 
-  @is_backed = true
   if @role is :candidate { @take_lead(edit out) }
+  @is_backed = true
 }

@@ -26,6 +26,8 @@ fn Server.greet(edit self, edit out: Outbox) {
 }
 
 fn Server.compare(edit self, theirs: Summary, edit out: Outbox) {
+  proved require @link is :comparing
+
   mine = @summary()
   plan = if @side is :a { history.plan(mine, theirs) } else { history.plan(theirs, mine) }
   match plan {
@@ -45,18 +47,24 @@ fn Server.compare(edit self, theirs: Summary, edit out: Outbox) {
 }
 
 fn Server.become_target(edit self, edit out: Outbox) {
-  @link = :target
+  proved require @link is :comparing
+
   @outdate(edit out)
+  @link = :target
   out.tell_peer(:ready(@disk.marked_blocks()))
 }
 
 fn Server.outdate(edit self, edit out: Outbox) {
+  proved require @link is not :source(_) | :in_sync
+
   @step_down(edit out)
   if not @disk.is_outdated { out.decide(:outdated) }
   @disk.outdate()
 }
 
 fn Server.start_copy(edit self, their_marks: [Block], edit out: Outbox) {
+  proved require not @disk.is_outdated
+
   @disk.mark(their_marks)
   blocks = @disk.marked_blocks()
   out.decide(:copying(blocks))
@@ -66,6 +74,8 @@ fn Server.start_copy(edit self, their_marks: [Block], edit out: Outbox) {
 
 // On both disks a mark stays until the block is stored, so an interrupted copy resumes.
 fn Server.receive_block(edit self, block: Block, content: Content, edit out: Outbox) {
+  proved require @link is :target
+
   out.decide(:copied(block, content))
   @disk.store(block, content)
   @disk.unmark(block)
@@ -89,6 +99,8 @@ fn Server.finish_if_copied(edit self, edit out: Outbox) {
 }
 
 fn Server.adopt(edit self, generations: [Generation], edit out: Outbox) {
+  proved require @link is :target
+
   out.decide(:resynchronized(generations.last() else panic("the source has just begun one")))
   @disk.adopt(copy generations)
   @link = :in_sync
@@ -105,6 +117,7 @@ fn Server.discard_refusal(self) -> Refusal? {
 fn Server.discard(edit self, edit out: Outbox) {
   if @discard_refusal() is some(refusal) { return out.decide(:refused(:discarding, refusal)) }
   out.decide(:discarded)
+  @step_down(edit out)
   @disk.forget_history()
   @greet(edit out)
 }

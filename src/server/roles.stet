@@ -10,7 +10,8 @@ fn Server.promotion_refusal(self) -> Refusal? {
   match @link {
     :comparing => :comparing
     :apart | :stopped(_) => if @has_tiebreaker { none } else { :no_quorum }
-    :source(_) | :target | :in_sync => none
+    :target => :outdated
+    :source(_) | :in_sync => none
   }
 }
 
@@ -27,6 +28,8 @@ fn Server.answer_candidate(self, edit out: Outbox) {
 }
 
 fn Server.take_lead(edit self, edit out: Outbox) {
+  proved require not @disk.is_outdated and @link is not :target
+
   out.decide(:promoted)
   @role = :primary
 }

@@ -27,6 +27,11 @@ fn Server.start_writes(edit self, edit out: Outbox) -> ignorable Delay? {
 }
 
 fn Server.write_alone(edit self, write: Write, edit out: Outbox) {
+  proved require @is_backed
+  claim if succeeds {
+    @disk.blocks[write.block] == :written(write) and @disk.marks.has(write.block)
+  }
+
   @disk.mark([write.block])
   @disk.write(write)
   out.decide(:acknowledged(write, true))
@@ -69,6 +74,8 @@ fn Server.confirm_write(edit self, edit out: Outbox) {
 
 // The peer may or may not have the writes in flight, so they're marked, and wait to be made again.
 fn Server.recall_writes(edit self, edit out: Outbox) {
+  claim (old @in_flight).all(write => @disk.marks.has(write.block))
+
   if @in_flight.is_empty() { return }
   blocks = Set.of(@in_flight.map(write => write.block)).into_list().sorted()
   out.decide(:marked_in_flight(blocks))
@@ -83,6 +90,13 @@ fn Server.abandon_writes(edit self, edit out: Outbox) {
 
 // After a crash, any block in an active region may hold a write that the peer never got.
 fn Server.recover(edit self, edit out: Outbox) {
+  require @in_flight.is_empty()
+
+  // Whatever was covered stays covered, even if the power fails again.
+  claim every block: Block {
+    if block < @disk.geometry.blocks and (old @disk).is_covered(block) { @disk.is_covered(block) }
+  }
+
   blocks = @disk.journaled_blocks()
   if blocks.is_empty() { return }
   out.decide(:marked_journal(blocks))
