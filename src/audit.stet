@@ -1,6 +1,6 @@
 // Watches a cluster from outside, and checks the rules in NOTES.md. It works from the decisions and
 // the disks, and calls none of the rules that it judges.
-import bytes { Bytes }
+import json { Json }
 import ./cluster { Cluster }
 import ./decisions { Decision, Entry }
 import ./disk { Disk }
@@ -28,7 +28,7 @@ pub type Audit {
   backed_in: [Size?; 2] = [none, none],
 }
 
-pub Audit is Bytes
+pub Audit is Json
 
 pub fn Audit.new() -> Audit { Audit {} }
 

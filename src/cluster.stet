@@ -1,5 +1,5 @@
 // The three machines on their network, and the steps that a script can take with them.
-import bytes { Bytes }
+import json { Json }
 import ./decisions { Decision, Entry, Mishap }
 import ./disk { Disk, PowerCut }
 import ./messages { Message }
@@ -34,9 +34,8 @@ pub type Cluster {
   pub readonly writes_made: Size = 0,
 }
 
-// Nothing is saved. The cluster and its parts have bytes so that a search can spot a repeated
-// state.
-pub Cluster is Bytes
+// Nothing is saved. The cluster and its parts have JSON so that a test can spot a repeated state.
+pub Cluster is Json
 
 // The machines have just started, and nothing has been delivered yet.
 fn Cluster.with_disks(take a: Disk, take b: Disk) -> Cluster {

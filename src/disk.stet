@@ -2,7 +2,7 @@
 //
 // Each update is atomic and durable, and the power can fail after any one of them. So the order of
 // a server's updates matters, as it does on a real disk.
-import bytes { Bytes }
+import json { Json }
 import ./history { Generation }
 import ./volume { Block, Content, Count, Geometry, Region, Side, Write }
 
@@ -23,7 +23,7 @@ pub type Disk {
   updates_until_power_cut: Count? = none,
 }
 
-pub Disk is Bytes
+pub Disk is Json
 
 // One half of a new volume.
 pub fn Disk.new(geometry: Geometry) -> Disk {

@@ -1,6 +1,7 @@
 // Tries every order of events in a small world: every interleaving of deliveries, with a few
 // failures, repairs and orders placed anywhere among them. Every state is audited.
-import bytes
+import json
+import xxh
 import ./chaos
 import ./cluster { Step }
 import ./network { Node, node_of, routes }
@@ -8,6 +9,8 @@ import ./stories { Watched, steps_in }
 import ./volume { Geometry, Side }
 
 data Budget { failures: Size, orders: Size }
+
+fn Budget.after_failure(self) -> Budget { Budget { ..self, failures: @failures - 1 } }
 
 fn failures(run: Watched) -> List<Step> {
   network = run.cluster.network
@@ -23,7 +26,6 @@ fn failures(run: Watched) -> List<Step> {
   }
 
   for side in Side.all {
-    steps.push(:crash_after(side, 1))
     if not network.is_running(node_of(side)) { steps.push(:swap(side)) }
   }
 
@@ -46,15 +48,43 @@ fn free_steps(run: Watched) -> List<Step> {
   busy.map(route => Step.deliver(route, 1)) + chaos.repairs(run.cluster)
 }
 
-// Each step that can come next, with the budget that it leaves.
-fn moves(run: Watched, left: Budget) -> List<(Step, Budget)> {
-  var found = free_steps(run).map(step => (step, left))
-  if left.failures > 0 {
-    found += failures(run).map(step => (step, Budget { ..left, failures: left.failures - 1 }))
+fn after_step(take run: Watched, step: Step) -> Watched {
+  run.play(step)
+  run
+}
+
+// The step's outcomes if a server loses power after its first disk update, its second, and so on.
+fn interruptions(run: Watched, step: Step) -> List<Watched> {
+  var outcomes = List<Watched>()
+  for side in Side.all {
+    if not run.cluster.network.is_running(node_of(side)) and step != :restart(node_of(side)) {
+      continue
+    }
+
+    var updates = 1
+    loop {
+      outcome = after_step(after_step(run, :crash_after(side, updates)), step)
+      if outcome.cluster.network.is_running(node_of(side)) { break }
+      outcomes.push(outcome)
+      updates += 1
+    }
   }
 
+  outcomes
+}
+
+// Each state that can come next, with the budget that it leaves.
+fn successors(run: Watched, left: Budget) -> List<(Watched, Budget)> {
+  var steps = free_steps(run).map(step => (step, left))
   if left.orders > 0 {
-    found += orders(run).map(step => (step, Budget { ..left, orders: left.orders - 1 }))
+    steps += orders(run).map(step => (step, Budget { ..left, orders: left.orders - 1 }))
+  }
+
+  var found = steps.map(((step, budget)) => (after_step(run, step), budget))
+  if left.failures == 0 { return found }
+  for step in failures(run) { found.push((after_step(run, step), left.after_failure())) }
+  for (step, budget) in steps {
+    for outcome in interruptions(run, step) { found.push((outcome, budget.after_failure())) }
   }
 
   found
@@ -66,7 +96,7 @@ fn explore(opening: Str, budget: Budget) -> Int {
   var start = Watched.new(geometry)
   for step in steps_in("{opening}; hold", geometry) { start.play(step) }
 
-  var seen = Set<(List<u8>, Budget)>()
+  var seen = Set<(u64, Budget)>()  // Whole states would take gigabytes, so it keeps their hashes.
   var unexplored: List<(Watched, Budget)> = [(start, budget)]
   while unexplored.pop() is some((run, left)) {
     if free_steps(run).is_empty() {
@@ -74,10 +104,8 @@ fn explore(opening: Str, budget: Budget) -> Int {
       at_rest.expect_recovery()
     }
 
-    for (step, remaining) in moves(run, left) {
-      var next = run
-      next.play(step)
-      if seen.put((bytes.encode(next), remaining)) { unexplored.push((next, remaining)) }
+    for next in take successors(run, left) {
+      if seen.put((xxh.xxh64(json.encode(next.0)), next.1)) { unexplored.push(next) }
     }
   }
 
@@ -94,13 +122,24 @@ test "the rules hold through any failure and any two orders" {
   expect explore("promote a", Budget { failures: 1, orders: 2 }) > 50_000
 }
 
-test "the rules hold through any further failure and order, while the cluster recovers" {
+const one_more = Budget { failures: 1, orders: 1 }
+
+test "the rules hold through any failure and order, after a cut during a write" {
   set_time_limit(300s)
-  opening = each(
-    "promote a; hold; write a 0 x; cut a b",
-    "promote b; write b 1 x; hold; write b 0 y; crash b",
-    "promote b; crash a; write b 1 x",
-    "promote a; write a 1 x; crash b; swap b",
-  )
-  expect explore(opening, Budget { failures: 1, orders: 1 }) > 10_000
+  expect explore("promote a; hold; write a 0 x; cut a b", one_more) > 10_000
+}
+
+test "the rules hold through any failure and order, after the primary crashes during a write" {
+  set_time_limit(300s)
+  expect explore("promote b; write b 1 x; hold; write b 0 y; crash b", one_more) > 10_000
+}
+
+test "the rules hold through any failure and order, after a server has written alone" {
+  set_time_limit(300s)
+  expect explore("promote b; crash a; write b 1 x", one_more) > 10_000
+}
+
+test "the rules hold through any failure and order, after a disk is swapped" {
+  set_time_limit(300s)
+  expect explore("promote a; write a 1 x; crash b; swap b", one_more) > 10_000
 }

@@ -1,5 +1,5 @@
 // Generations, and the rule that decides from two disks' histories which way to copy.
-import bytes { Bytes }
+import json { Json }
 import ./volume { Side }
 
 // Stands for the random identifier that a volume gets when it's created.
@@ -9,7 +9,7 @@ pub type Volume = ours | foreign
 // resynchronization ends.
 pub data Generation { volume: Volume, number: Size, author: Side }
 
-pub Generation is Bytes
+pub Generation is Json
 
 pub Generation is Shown {
   fn text(self) -> Text {

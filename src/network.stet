@@ -2,7 +2,7 @@
 //
 // Messages on a connection arrive in order. When it breaks, those on their way may be lost, and
 // each end finds out in its own time. A new connection opens as soon as one can.
-import bytes { Bytes }
+import json { Json }
 import ./volume { Side }
 
 pub table Node | side: Side? {
@@ -53,8 +53,8 @@ type Cable = idle | connected | cut
 
 pub type Network<M> { channels: List<Channel<M>>, cables: [Cable; 3], is_up: [Bool; 3] }
 
-pub Network<M: Bytes<For> + Copy + Owned> is Bytes
-pub Channel<M: Bytes<For> + Copy + Owned> is Bytes
+pub Network<M: Json + Copy + Owned> is Json
+pub Channel<M: Json + Copy + Owned> is Json
 
 // A cable is numbered by the machine that isn't on it.
 fn Route.cable(self) -> Size { 3 - Int(@from) - Int(@to) }

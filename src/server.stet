@@ -4,7 +4,7 @@
 // The power can fail after any disk update, which ends the call with a PowerCut.
 part server/backing, server/resync, server/roles, server/writes
 
-import bytes { Bytes }
+import json { Json }
 import ./decisions { Decision, Delay, Refusal }
 import ./disk { Disk }
 import ./history { Generation, Obstacle, Summary }
@@ -51,7 +51,7 @@ pub type Server {
   // The journal covers every write in flight.
   claim @in_flight.all(write => @disk.journal.has(@disk.geometry.region_of(write.block)))
 
-pub Server is Bytes
+pub Server is Json
 
 pub type Input =
   | started

@@ -1,5 +1,5 @@
 // Helpers for tests that tell a story in a script's words.
-import bytes { Bytes }
+import json { Json }
 import ./audit { Audit }
 import ./chaos
 import ./cluster { Cluster, Step }
@@ -45,7 +45,7 @@ pub fn disks(cluster: Cluster) -> Text {
 // A cluster that's audited in full after every step.
 pub data Watched { cluster: Cluster, audit: Audit }
 
-pub Watched is Bytes
+pub Watched is Json
 
 pub fn Watched.new(geometry: Geometry) -> Watched {
   Watched { cluster: Cluster.new(geometry), audit: Audit.new() }

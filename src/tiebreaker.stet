@@ -3,7 +3,7 @@
 // It has one vote for each shared generation, and the server that gets it may carry on alone. After
 // a restart it doesn't vote until both servers have reported. A report is the first thing on a new
 // connection, so by then its sender has either used any earlier vote, or never will.
-import bytes { Bytes }
+import json { Json }
 import ./history { Generation }
 import ./volume { Side }
 
@@ -27,7 +27,7 @@ pub type Tiebreaker {
   pub readonly vote: Vote? = none,
 }
 
-pub Tiebreaker is Bytes
+pub Tiebreaker is Json
 
 pub fn Tiebreaker.new() -> Tiebreaker { Tiebreaker {} }
 

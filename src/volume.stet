@@ -1,5 +1,5 @@
 // The words that every other module shares: the two servers, blocks, regions and writes.
-import bytes { Bytes }
+import json { Json }
 
 pub type Side = a | b
 
@@ -31,7 +31,7 @@ pub fn Geometry.blocks_in(self, region: Region) -> List<Block> {
 // Writes are numbered from 1, in the order that clients make them.
 pub data Write { id: Size, block: Block, value: Text }
 
-pub Write is Bytes
+pub Write is Json
 
 pub Write is Shown {
   fn text(self) -> Text { "write {@id} (block {@block} = {@value})" }
@@ -40,7 +40,7 @@ pub Write is Shown {
 // A block remembers which write filled it, so that two writes of one value can be told apart.
 pub type Content = empty | foreign | written(Write)
 
-pub Content is Bytes
+pub Content is Json
 
 pub Content is Shown {
   fn text(self) -> Text {
