@@ -22,7 +22,7 @@ pub fn picture(cluster: Cluster) -> Text {
 fn running(server: Server) -> Text {
   var state = "{server.role.name}, {link_text(server.link)}"
   if server.is_backed { state.add(", backed") }
-  pending = server.in_flight.size + server.waiting.size
+  pending = server.in_flight.writes.size + server.waiting.size
   if pending > 0 {
     state.add(", {pending.with_noun("write", "writes")} pending")
   }

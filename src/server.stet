@@ -7,6 +7,7 @@ part server/backing, server/resync, server/roles, server/writes
 import json { Json }
 import ./decisions { Decision, Delay, Refusal }
 import ./disk { Disk }
+import ./flight { Flight }
 import ./history { Generation, Obstacle, Summary }
 import ./messages { Message, PeerMessage }
 import ./tiebreaker { Request, Ruling, Status }
@@ -34,8 +35,7 @@ pub type Server {
   reported: Status? = none,
   // The tiebreaker has backed it on that connection, so it may write without its peer.
   pub readonly is_backed: Bool = false,
-  // Writes that are on this disk and on their way to the peer's, oldest first.
-  pub readonly in_flight: Deque<Write> = Deque(),
+  pub readonly in_flight: Flight = Flight.new(),
   // Writes that are next in line, oldest first.
   pub readonly waiting: Deque<Write> = Deque(),
 }
@@ -49,7 +49,9 @@ pub type Server {
   claim if @is_backed { @role is :primary and @disk.is_alone }
 
   // The journal covers every write in flight.
-  claim @in_flight.all(write => @disk.journal.has(@disk.geometry.region_of(write.block)))
+  claim @in_flight.writes.all(each => {
+    each.region == @disk.geometry.region_of(each.write.block) and @disk.journal.has(each.region)
+  })
 
 pub Server is Json
 

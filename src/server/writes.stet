@@ -49,16 +49,14 @@ fn Server.mirror(edit self, write: Write, edit out: Outbox) -> Bool {
   }
 
   @disk.write(write)
-  @in_flight.push_back(write)
+  @in_flight.add(write, region)
   out.tell_peer(:write(write))
   true
 }
 
 // The oldest active region that has no write in flight.
 fn Server.idle_region(self) -> Region? {
-  @disk.journal.first_where(region => {
-    not @in_flight.any(write => @disk.geometry.region_of(write.block) == region)
-  })
+  @disk.journal.first_where(region => not @in_flight.touches(region))
 }
 
 fn Server.store_write(edit self, write: Write, edit out: Outbox) {
@@ -68,23 +66,25 @@ fn Server.store_write(edit self, write: Write, edit out: Outbox) {
 
 // The peer answers writes in the order that they were sent.
 fn Server.confirm_write(edit self, edit out: Outbox) {
-  write = @in_flight.pop_front() else panic("the peer only answers a write that it was sent")
+  write = @in_flight.take_oldest() else panic("the peer only answers a write that it was sent")
   out.decide(:acknowledged(write, false))
 }
 
 // The peer may or may not have the writes in flight, so they're marked, and wait to be made again.
 fn Server.recall_writes(edit self, edit out: Outbox) {
-  claim (old @in_flight).all(write => @disk.marks.has(write.block))
+  claim (old @in_flight).writes.all(each => @disk.marks.has(each.write.block))
 
   if @in_flight.is_empty() { return }
-  blocks = Set.of(@in_flight.map(write => write.block)).into_list().sorted()
+  writes = @in_flight.writes.map(each => each.write)
+  blocks = Set.of(writes.map(write => write.block)).into_list().sorted()
   out.decide(:marked_in_flight(blocks))
   @disk.mark(blocks)
-  while @in_flight.pop_back() is some(write) { @waiting.push_front(write) }
+  @in_flight = Flight.new()
+  for write in reverse writes { @waiting.push_front(write) }
 }
 
 fn Server.abandon_writes(edit self, edit out: Outbox) {
-  while @in_flight.pop_front() is some(write) { out.decide(:abandoned(write)) }
+  while @in_flight.take_oldest() is some(write) { out.decide(:abandoned(write)) }
   while @waiting.pop_front() is some(write) { out.decide(:abandoned(write)) }
 }
 
