@@ -18,10 +18,12 @@ pub table Problem | message: Str {
 
 pub data BadLine { number: Int, problem: Problem }
 
+const byte_order_mark = "\u{feff}"
+
 // The whole script is checked before any of it is played.
 pub fn parse(script: [u8], geometry: Geometry) -> List<Command> {
   var commands = List<Command>(), number = 0
-  for line in script.split('\n') {
+  for line in (script.strip_prefix(byte_order_mark) else script).split('\n') {
     number += 1
     command = parse_line(line, geometry) catch problem { fail BadLine { number, problem } }
     if command is some(found) { commands.push(found) }

@@ -38,3 +38,5 @@ expect parse(concat(["hold\n\n", [0xff]]), Geometry {}) fails BadLine {
   number: 3,
   problem: :not_utf8,
 }
+
+expect parse("\u{feff}show", Geometry {}) == [:show]
