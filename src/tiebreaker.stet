@@ -41,6 +41,10 @@ fn Tiebreaker.set_status(edit self, side: Side, status: Status) {
 
 // What it has to say to this server now, if anything.
 pub fn Tiebreaker.ruling(self, side: Side) -> Ruling? {
+  claim if result is some(ruling) {
+    ruling.side == side and @status(side)?.generation == ruling.generation
+  }
+
   // A server is backed only if it has this generation's vote, or has gone alone already.
   claim if result is some(ruling) and ruling.verdict is :backed {
     @vote == Vote { number: ruling.generation.number, side }
@@ -84,6 +88,18 @@ pub fn Tiebreaker.hear(edit self, side: Side, status: Status) -> List<Ruling> {
 
   // It only votes once it has heard from both servers.
   claim if @vote != old @vote { @a is not none and @b is not none }
+
+  // The first request gets the vote, if both are in one generation.
+  claim if old @vote is none and status.request is :backing and not status.is_alone {
+    if status.generation is some(generation) and @status(side.other()) is some(other) {
+      if other.generation == generation and other.request is not :backing {
+        @vote == Vote { number: generation.number, side }
+      }
+    }
+  }
+
+  // It sends only what `ruling` allows.
+  claim every sent in result { @ruling(sent.side) == sent }
 
   earlier = @ruling(side.other())
   @set_status(side, status)
