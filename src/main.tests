@@ -56,3 +56,14 @@ test "a random run ends repaired, and its commands replay it" with scenarios {
     expect run_command("play", input: commands.join("\n")) == run
   })
 }
+
+const stories = embed "../stories/"
+
+test "each sample story ends with matching disks" with scenarios {
+  with_tool(
+    () => for (_, story) in stories {
+      run = run_command("--blocks 8 play", input: story)
+      expect run.exit_code == 0 and run.stdout.ends_with("none lost; the disks match\n")
+    }
+  )
+}

@@ -1,0 +1,28 @@
+#!/bin/sh
+# Plays large volumes and long runs through the built program, $PROGRAM.
+set -eu
+
+expect_match() {
+  tail -n 1 out | grep -q 'every rule held.*the disks match' || { tail -n 1 out; exit 1; }
+}
+
+# A full copy of a million blocks.
+printf 'promote a\nwrite a 999999 x\ncrash b\nswap b\nrestart b\ndiscard b\n' > story
+"$PROGRAM" --blocks 1000000 play story > out
+grep -q 'a: copies blocks 0-999999$' out
+expect_match
+
+# 100,000 writes in flight, and as many again waiting for room in the journal.
+{
+  printf 'promote a\nhold\n'
+  for block in 0 4 8 12; do yes "write a $block x" | head -n 50000; done
+  echo release
+} > story
+"$PROGRAM" play story > out
+grep -q '200,000 acknowledged writes' out
+expect_match
+
+for seed in 1 2 3 4 5; do
+  "$PROGRAM" --blocks 6 --region-size 2 random --seed "$seed" --steps 200000 > out
+  expect_match
+done
