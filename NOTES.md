@@ -13,3 +13,18 @@
 4. The two servers never both carry on alone. A server writes only with its peer, or with the tiebreaker's backing.
 5. A write that a crash interrupts never leaves a difference between the disks that nobody knows about.
 6. When the disks' histories are unrelated, nothing is copied until an operator decides.
+
+## Other rules that a user would notice
+- A write that was never acknowledged may survive or be undone. Either way, both disks end up agreeing on it.
+- A primary with neither its peer nor backing holds its writes until it has one. If it learns that it was replaced, it steps down and never acknowledges them.
+- A server that's alone stops writing while it's without the tiebreaker.
+- A primary that's cut off can't know that it was replaced, so two servers may show as primary for a while. The old one can only acknowledge writes that had already reached the new one.
+- The target of a resynchronization is outdated until that ends, even with nothing to copy. If the source fails meanwhile, nobody can write until it's back.
+- The tiebreaker doesn't take back a vote. If the winner fails before using it, the other server has to wait for it too.
+- Within one generation, the source is the disk that isn't outdated, or else the primary, or else the one with marks, or else a.
+- Two servers that ask each other for promotion at once are both refused. A restarted server is a secondary.
+- Writes go on during a copy. A write waits if it needs a place in the journal and every region there has a write in flight.
+- A single block or metadata update is never torn, and a disk loses nothing in a crash.
+- `swap` does nothing unless the other disk is current, since no rules could survive the loss of the only current copy.
+- A command that can't apply, such as a write to a server that's down, is reported in the transcript, and the run goes on. A malformed script isn't played at all.
+- Both disks are held in memory, so a volume that's too large ends the run with exit code 102.
