@@ -1,4 +1,5 @@
 // These tests run the real main on a simulated machine.
+import system { FakeStdout }
 import server/scenarios { CommandResult, run_command, start_command }
 
 fn with_tool(scene: fn()) {
@@ -55,6 +56,11 @@ test "a random run ends repaired, and its commands replay it" with scenarios {
     expect commands.size >= 100
     expect run_command("play", input: commands.join("\n")) == run
   })
+}
+
+test "a run exits with 1 if the audit saw a rule broken" with Stdout = FakeStdout.new() {
+  misled = session.missing_a_write()
+  expect transcribe(Geometry { blocks: 2 }, (edit run, _) => { run = misled }) == 1
 }
 
 const stories = embed "../stories/"

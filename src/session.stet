@@ -38,7 +38,11 @@ fn Session.inspect(edit self) {
   @audit.inspect(@cluster) catch breach { @record(breach) }
 }
 
-fn Session.record(edit self, breach: Breach) { @breach = @breach else breach }
+fn Session.record(edit self, breach: Breach) {
+  claim @breach == (old @breach else breach)
+
+  @breach = @breach else breach
+}
 
 // Returns the end of the transcript.
 pub fn Session.finish(edit self) -> Text {

@@ -1,0 +1,52 @@
+// The real rules never breach the audit, so these tests tell it of things that never happened.
+import ./decisions { Decision, Entry }
+import ./stories { steps_in }
+import ./volume { Write }
+
+fn misled_by(decision: Decision) -> Session {
+  var session = Session.new(Geometry { blocks: 2 })
+  session.audit.observe(Entry { node: :a, decision })
+  session
+}
+
+// Its audit believes that write 1, to block 0, was acknowledged.
+pub fn missing_a_write() -> Session {
+  misled_by(:acknowledged(Write { id: 1, block: 0, value: "x" }, false))
+}
+
+fn Session.tell(edit self, commands: Str) {
+  for step in steps_in(commands, @cluster.a.disk.geometry) { _ = @run(:step(step)) }
+}
+
+test "the disks are inspected after a promotion, and after a resynchronization" {
+  var session = missing_a_write()
+  session.tell(each("promote a", "timeout a b"))
+  expect session.breach == :write_lost
+}
+
+test "the disks are inspected at the end" {
+  var session = missing_a_write()
+  expect session.finish()
+    .ends_with("audit: FAILED: an acknowledged write is missing from a current disk\n")
+}
+
+test "a breach is reported even if the disks are right again by the end" {
+  var session = missing_a_write()
+  session.tell("promote a; write a 0 x")
+  expect session.audit.inspect(session.cluster) succeeds
+  expect session.finish().contains("audit: FAILED")
+}
+
+test "a decision that breaks a rule is a breach" {
+  var session = misled_by(:outdated)
+  session.tell("promote a")
+  expect session.breach == :outdated_used
+}
+
+test "the first breach is the one that's reported, whatever its kind" {
+  var session = Session.new(Geometry { blocks: 2 })
+  first = each(Breach.all)
+  session.record(first)
+  session.record(each(Breach.all))
+  expect session.finish().ends_with("audit: FAILED: {first.text}\n")
+}
