@@ -1,7 +1,7 @@
 // Watches a cluster from outside, and checks the rules in NOTES.md. It works from the decisions and
 // the disks, and calls none of the rules that it judges.
 import json { Json }
-import ./cluster { Cluster }
+import ./cluster { Cluster, Step }
 import ./decisions { Decision, Entry }
 import ./disk { Disk }
 import ./volume { Block, Side }
@@ -32,8 +32,11 @@ pub Audit is Json
 
 pub fn Audit.new() -> Audit { Audit {} }
 
-pub fn Audit.observe(edit self, entry: Entry) {
+// `entry` is something that was decided while `step` was played.
+pub fn Audit.observe(edit self, step: Step, entry: Entry) {
   if entry.node.side is some(side) {
+    // Only the script can show that an operator gave the order.
+    if entry.decision is :discarded and step != :discard(side) { fail Breach.unrelated_copied }
     @observe_server(side, entry.decision)
   } else if entry.decision is :ruled(ruling) and ruling.verdict is :backed {
     @backed_in[Int(ruling.side)] = ruling.generation.number
@@ -68,6 +71,12 @@ fn Audit.observe_server(edit self, side: Side, decision: Decision) {
 // Reads every block of both disks.
 pub fn Audit.inspect(self, cluster: Cluster) {
   (a, b) = (cluster.a.disk, cluster.b.disk)
+  for side in Side.all {
+    if @standings[Int(side)] is :foreign and not is_untouched(cluster.server(side).disk) {
+      fail Breach.unrelated_copied
+    }
+  }
+
   if not may_lead(a, b) and not may_lead(b, a) { fail Breach.no_current_disk }
   if may_lead(a, b) { @check_writes(a) }
   if may_lead(b, a) { @check_writes(b) }
@@ -82,6 +91,12 @@ pub fn Audit.inspect(self, cluster: Cluster) {
   }
 }
 
+// Whether it still has the data and the history that it had when it was swapped in.
+fn is_untouched(disk: Disk) -> Bool {
+  original = Disk.foreign(disk.geometry)
+  disk.blocks == original.blocks and disk.history == original.history
+}
+
 fn may_lead(disk: Disk, other: Disk) -> Bool {
   own = disk.generation() else return false
   not disk.is_outdated
@@ -90,6 +105,7 @@ fn may_lead(disk: Disk, other: Disk) -> Bool {
 
 // Each block holds its newest acknowledged write, or one that a client made after that.
 fn Audit.check_writes(self, disk: Disk) {
+  if disk.blocks.has(:foreign) { fail Breach.outdated_used }
   for block, id in @newest {
     if not (disk.blocks[block] is :written(write) and write.block == block and write.id >= id) {
       fail Breach.write_lost

@@ -8,9 +8,9 @@ import ./volume { Write }
 const g1 = Generation { volume: :ours, number: 1, author: :a }
 const g2 = Generation { volume: :ours, number: 2, author: :a }
 
-fn hearing(reports: [(Node, Decision)]) -> Audit {
+fn hearing(reports: [(Node, Decision)], step: Step = :release) -> Audit {
   var audit = Audit.new()
-  for (node, decision) in reports { audit.observe(Entry { node, decision }) }
+  for (node, decision) in reports { audit.observe(step, Entry { node, decision }) }
   audit
 }
 
@@ -53,5 +53,13 @@ test "it notices a copy onto a foreign disk" {
     (:b, :outdated),
     (:b, :copied(0, :empty)),
   ]) fails :unrelated_copied
-  expect hearing([(:b, :swapped), (:b, :discarded), (:b, :copied(0, :empty))]) succeeds
+  expect hearing(
+    [(:b, :swapped), (:b, :discarded), (:b, :copied(0, :empty))],
+    :discard(:b),
+  ) succeeds
+}
+
+test "it notices a disk that's discarded without an operator's order" {
+  step = each(Step.release, :discard(:a))
+  expect hearing([(:b, :swapped), (:b, :discarded)], step) fails :unrelated_copied
 }

@@ -61,6 +61,21 @@ test "the audit notices a difference that no mark covers" {
   expect Audit.new().inspect(cluster) fails :disks_differ
 }
 
+test "the audit reads a foreign disk, whatever its server reports" {
+  var audit = Audit.new(), stranger = Disk.foreign(Geometry { blocks: 6 })
+  audit.observe(:swap(:b), Entry { node: :b, decision: :swapped })
+  expect audit.inspect(Cluster.with_disks(disk_with("x", []), stranger)) succeeds
+
+  if each(true, false) { stranger.store(5, :empty) } else { stranger.forget_history() }
+  expect audit.inspect(Cluster.with_disks(disk_with("x", []), stranger)) fails :unrelated_copied
+}
+
+test "the audit notices foreign data on a current disk" {
+  var spoiled = disk_with("x", [])
+  spoiled.store(5, :foreign)
+  expect Audit.new().inspect(Cluster.with_disks(spoiled, spoiled)) fails :outdated_used
+}
+
 test "two outdated disks stop the copy, and the audit notices" {
   var outdated = disk_with("x", [1])
   outdated.outdate()

@@ -23,11 +23,12 @@ pub fn Session.run(edit self, command: Command) -> Text {
 }
 
 fn Session.play(edit self, step: Step) -> Text {
+  if step is :discard(_) | :swap(_) { @inspect() }  // It's the last chance to read a foreign disk.
   log = @cluster.play(step)
   var text = ""
   for entry in log {
     text.add("  {entry}\n")
-    @audit.observe(entry) catch breach { @record(breach) }
+    @audit.observe(step, entry) catch breach { @record(breach) }
   }
 
   if log.any(entry => entry.decision is :resynchronized(_) | :promoted) { @inspect() }

@@ -5,7 +5,7 @@ import ./volume { Write }
 
 fn misled_by(decision: Decision) -> Session {
   var session = Session.new(Geometry { blocks: 2 })
-  session.audit.observe(Entry { node: :a, decision })
+  session.audit.observe(:hold, Entry { node: :a, decision })
   session
 }
 
@@ -28,6 +28,12 @@ test "the disks are inspected at the end" {
   var session = missing_a_write()
   expect session.finish()
     .ends_with("audit: FAILED: an acknowledged write is missing from a current disk\n")
+}
+
+test "a foreign disk is inspected before it's discarded or swapped out" {
+  var session = misled_by(:swapped)
+  session.tell(each("discard a", "swap a"))
+  expect session.breach == :unrelated_copied
 }
 
 test "a breach is reported even if the disks are right again by the end" {

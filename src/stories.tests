@@ -52,7 +52,7 @@ pub fn Watched.new(geometry: Geometry) -> Watched {
 }
 
 pub fn Watched.play(edit self, step: Step) {
-  for entry in @cluster.play(step) { @audit.observe(entry) }
+  for entry in @cluster.play(step) { @audit.observe(step, entry) }
   @audit.inspect(@cluster)
 }
 
