@@ -35,7 +35,7 @@ fn failures(run: Watched) -> List<Step> {
 fn orders(run: Watched) -> List<Step> {
   Side.all.flat_map(side => {
     if run.cluster.server(side).role is :primary {
-      [:write(side, 0, "x"), :demote(side)]
+      [:write(side, 0, "x"), :write(side, 1, "x"), :demote(side)]
     } else {
       [:promote(side)]
     }
@@ -90,15 +90,27 @@ fn successors(run: Watched, left: Budget) -> List<(Watched, Budget)> {
   found
 }
 
-// Returns how many different states it reached.
-fn explore(opening: Str, budget: Budget) -> Int {
+// Whether a server that has its peer is holding a write back, which only a full journal causes.
+fn is_waiting_for_journal(run: Watched) -> Bool {
+  Side.all.any(side => {
+    server = run.cluster.server(side)
+    server.link is :source(_) | :in_sync and not server.waiting.is_empty()
+  })
+}
+
+// How many different states a search reached, and in how many a write was waiting for the journal.
+data Reach { states: Int, waiting_for_journal: Int }
+
+fn explore(opening: Str, budget: Budget) -> Reach {
   geometry = Geometry { blocks: 2, region_size: 1, journal_size: 1 }
   var start = Watched.new(geometry)
   for step in steps_in("{opening}; hold", geometry) { start.play(step) }
 
   var seen = Set<(u64, Budget)>()  // Whole states would take gigabytes, so it keeps their hashes.
   var unexplored: List<(Watched, Budget)> = [(start, budget)]
+  var waiting_for_journal = 0
   while unexplored.pop() is some((run, left)) {
+    if is_waiting_for_journal(run) { waiting_for_journal += 1 }
     if free_steps(run).is_empty() {
       var at_rest = copy run
       at_rest.expect_recovery()
@@ -109,37 +121,44 @@ fn explore(opening: Str, budget: Budget) -> Int {
     }
   }
 
-  seen.size
+  Reach { states: seen.size, waiting_for_journal }
 }
 
 test "the rules hold through any two failures" {
   set_time_limit(300s)
-  expect explore("promote a", Budget { failures: 2, orders: 0 }) > 100_000
+  expect explore("promote a", Budget { failures: 2, orders: 0 }).states > 100_000
 }
 
 test "the rules hold through any failure and any two orders" {
   set_time_limit(300s)
-  expect explore("promote a", Budget { failures: 1, orders: 2 }) > 50_000
+  reach = explore("promote a", Budget { failures: 1, orders: 2 })
+  expect reach.states > 50_000 and reach.waiting_for_journal > 0
 }
 
 const one_more = Budget { failures: 1, orders: 1 }
 
 test "the rules hold through any failure and order, after a cut during a write" {
   set_time_limit(300s)
-  expect explore("promote a; hold; write a 0 x; cut a b", one_more) > 10_000
+  expect explore("promote a; hold; write a 0 x; cut a b", one_more).states > 10_000
 }
 
 test "the rules hold through any failure and order, after the primary crashes during a write" {
   set_time_limit(300s)
-  expect explore("promote b; write b 1 x; hold; write b 0 y; crash b", one_more) > 10_000
+  expect explore("promote b; write b 1 x; hold; write b 0 y; crash b", one_more).states > 10_000
 }
 
 test "the rules hold through any failure and order, after a server has written alone" {
   set_time_limit(300s)
-  expect explore("promote b; crash a; write b 1 x", one_more) > 10_000
+  expect explore("promote b; crash a; write b 1 x", one_more).states > 10_000
 }
 
 test "the rules hold through any failure and order, after a disk is swapped" {
   set_time_limit(300s)
-  expect explore("promote a; write a 1 x; crash b; swap b", one_more) > 10_000
+  expect explore("promote a; write a 1 x; crash b; swap b", one_more).states > 10_000
+}
+
+test "the rules hold through any failure and order, while a write waits for the journal" {
+  set_time_limit(300s)
+  reach = explore("promote a; hold; write a 0 x; write a 1 y", one_more)
+  expect reach.states > 10_000 and reach.waiting_for_journal > 100
 }
