@@ -5,6 +5,7 @@
 - **Who starts a failover?** Taken as an operator, by `promote`. A primary that loses its peer asks for backing by itself.
 - **Where is a disk "recorded as outdated"?** On the disk itself, once the tiebreaker or its peer has told it. A disk that hasn't been told yet is stopped by the tiebreaker's vote and by the histories.
 - **What may the operator do about unrelated histories?** Only discard the disk that came from another volume. Nothing forces a promotion or discards this volume's own disk, since either could lose acknowledged writes.
+- **How large may a volume be?** The spec gives no limit. Both disks are held in memory, so `--blocks` above 10,000,000 is refused as a bad option.
 
 ## Rules that must always hold
 1. A write that I was told is saved is never lost, unless a later write replaces it.
@@ -27,4 +28,3 @@
 - A single block or metadata update is never torn, and a disk loses nothing in a crash.
 - `swap` does nothing unless the other disk is current, since no rules could survive the loss of the only current copy.
 - A command that can't apply, such as a write to a server that's down, is reported in the transcript, and the run goes on. A malformed script isn't played at all.
-- Both disks are held in memory, so a volume that's too large ends the run with exit code 102.

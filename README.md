@@ -6,7 +6,7 @@ Simulates one volume that's mirrored by two servers, `a` and `b`, with a diskles
     tmp/main --blocks 8 play stories/interrupted.txt # a script, from a file or standard input
     tmp/main random --seed 7 --steps 100             # random failures, and then repairs
 
-`--blocks`, `--region-size` and `--journal-size` shape the volume, and are 16, 4 and 2 by default. The lines that begin with `>` in any transcript are a script that replays it. The exit code is 0, or 1 if the audit saw a rule broken, 2 for a bad script or option, and 3 if output was lost.
+`--blocks`, `--region-size` and `--journal-size` shape the volume, and are 16, 4 and 2 by default. A volume has at most 10,000,000 blocks, and a full copy of that many takes over 3 GB. The lines that begin with `>` in any transcript are a script that replays it. The exit code is 0, or 1 if the audit saw a rule broken, 2 for a bad script or option, 3 if output was lost, 102 if memory ran out, and 141 if the reader closed its pipe.
 
 ## Scripts
 A run starts with the disks in sync and no primary. Each line has one command, and a word that begins with `#` starts a comment. The network settles after each command, unless it's held. stories/ has samples.

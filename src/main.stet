@@ -8,9 +8,12 @@ import ./script
 import ./session { Session }
 import ./volume { Count, Geometry }
 
+// Both disks are held in memory, and a full copy of this many blocks takes over 3 GB.
+type Blocks = Int where 1 <= it <= 10_000_000
+
 // Plays simulated failures on a disk that's mirrored by servers a and b, with tiebreaker t.
 data Options {
-  blocks: Count = 16,       // blocks in the volume
+  blocks: Blocks = 16,      // blocks in the volume
   region_size: Count = 4,   // blocks in each region
   journal_size: Count = 2,  // regions that can be active at once
   mode: Mode,

@@ -40,6 +40,13 @@ test "bad input exits with 2, and nothing is played" with scenarios {
   })
 }
 
+test "a volume that's too large is refused" with scenarios {
+  with_tool(() => {
+    run = run_command("--blocks {each(10_000_001, Int.max_value())} play story")
+    expect run.exit_code == 2 and run.stdout == "" and run.stderr.contains("--blocks")
+  })
+}
+
 test "a reader that goes away ends the tool with 141" with scenarios {
   with_tool(() => {
     process = start_command("play story")

@@ -12,6 +12,10 @@ printf 'promote a\nwrite a 999999 x\ncrash b\nswap b\nrestart b\ndiscard b\n' > 
 grep -q 'a: copies blocks 0-999999$' out
 expect_match
 
+# The same with the largest volume, whose transcript is too long to keep.
+"$PROGRAM" --blocks 10000000 play story | tail -n 1 > out
+expect_match
+
 # 100,000 writes in flight, and as many again waiting for room in the journal.
 {
   printf 'promote a\nhold\n'
