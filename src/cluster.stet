@@ -157,9 +157,10 @@ fn input_for(sender: Node, take packet: Packet<Message>) -> Input {
   match take packet {
     :opened => if sender is :t { :tiebreaker_opened } else { :peer_opened }
     :closed => if sender is :t { :tiebreaker_closed } else { :peer_closed }
-    :message(:peer(message)) => :from_peer(message)
-    :message(:ruling(ruling)) => :ruling(ruling)
-    :message(:status(_)) => panic("a status only goes to the tiebreaker")
+    :message(:peer(message)) if sender is not :t => :from_peer(message)
+    :message(:ruling(ruling)) if sender is :t => :ruling(ruling)
+    :message(_) =>
+      panic("a server only gets rulings from the tiebreaker, and the rest from its peer")
   }
 }
 
@@ -185,10 +186,11 @@ fn Cluster.run(edit self, side: Side, input: Input, edit log: List<Entry>) {
 
 fn Cluster.post(edit self, side: Side, take out: Outbox, edit log: List<Entry>) {
   node = node_of(side)
-  Outbox { messages, decisions } = take out
+  Outbox { to_peer, to_tiebreaker, decisions } = take out
   for decision in take decisions { log.push(Entry { node, decision }) }
-  for message in take messages {
-    to: Node = if message is :status(_) { :t } else { node_of(side.other()) }
-    @network.send(Route { from: node, to }, message)
+  for message in take to_peer {
+    @network.send(Route { from: node, to: node_of(side.other()) }, :peer(message))
   }
+
+  if to_tiebreaker is some(status) { @network.send(Route { from: node, to: :t }, :status(status)) }
 }

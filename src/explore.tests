@@ -94,7 +94,7 @@ fn successors(run: Watched, left: Budget) -> List<(Watched, Budget)> {
 fn is_waiting_for_journal(run: Watched) -> Bool {
   Side.all.any(side => {
     server = run.cluster.server(side)
-    server.link is :source(_) | :in_sync and not server.waiting.is_empty()
+    server.link.can_mirror() and not server.waiting.is_empty()
   })
 }
 

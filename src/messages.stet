@@ -13,7 +13,7 @@ pub type PeerMessage =
   | consent
   | veto
   | write(Write)
-  | write_stored
+  | write_stored(Write)
 
 // A status goes to the tiebreaker, and a ruling comes from it.
 pub type Message = peer(PeerMessage) | status(Status) | ruling(Ruling)

@@ -37,12 +37,12 @@ fn tiebreaker_state(cluster: Cluster) -> Text {
 }
 
 table link_text(link: Link) -> Str {
-  :apart      => "apart"
-  :comparing  => "comparing histories"
-  :stopped(_) => "stopped for an operator"
-  :source(_)  => "source of a copy"
-  :target     => "target of a copy"
-  :in_sync    => "in sync"
+  :apart                    => "apart"
+  :comparing                => "comparing histories"
+  :stopped(_)               => "stopped for an operator"
+  :source(_) or :copying(_) => "source of a copy"
+  :target                   => "target of a copy"
+  :in_sync                  => "in sync"
 }
 
 fn metadata(server: Server) -> Text {

@@ -9,7 +9,7 @@ import ./decisions { Decision, Delay, Refusal }
 import ./disk { Disk }
 import ./flight { Flight }
 import ./history { Generation, Obstacle, Summary }
-import ./messages { Message, PeerMessage }
+import ./messages { PeerMessage }
 import ./tiebreaker { Request, Ruling, Status }
 import ./volume { Block, Content, Count, Region, Side, Write }
 
@@ -21,9 +21,13 @@ pub type Link =
   | apart
   | comparing
   | stopped(Obstacle)
-  | source(peer_generation: Generation?)
+  | source(peer_generation: Generation?)   // It's waiting for the target's marks.
+  | copying(peer_generation: Generation?)  // It has sent the blocks that either disk has marked.
   | target
   | in_sync
+
+// Whether a primary's writes go to its peer.
+pub fn Link.can_mirror(self) -> Bool { self is :source(_) | :copying(_) | :in_sync }
 
 pub type Server {
   pub readonly side: Side,
@@ -40,7 +44,7 @@ pub type Server {
   pub readonly waiting: Deque<Write> = Deque(),
 }
   // A server whose disk is outdated is never the primary, and never the source of a copy.
-  claim if @disk.is_outdated { @role is :secondary and @link is not :source(_) | :in_sync }
+  claim if @disk.is_outdated { @role is :secondary and not @link.can_mirror() }
 
   // The target of a copy is never the primary.
   claim if @link is :target { @role is :secondary }
@@ -68,9 +72,13 @@ pub type Input =
   | discard
   | write(Write)
 
-pub data Outbox { messages: List<Message> = [], decisions: List<Decision> = [] }
+pub data Outbox {
+  to_peer: List<PeerMessage> = [],
+  to_tiebreaker: Status? = none,
+  decisions: List<Decision> = [],
+}
 
-fn Outbox.tell_peer(edit self, take message: PeerMessage) { @messages.push(:peer(message)) }
+fn Outbox.tell_peer(edit self, take message: PeerMessage) { @to_peer.push(message) }
 
 fn Outbox.decide(edit self, take decision: Decision) { @decisions.push(decision) }
 
@@ -88,7 +96,8 @@ pub fn Server.crash(edit self, edit out: Outbox) {
 pub fn Server.handle(edit self, input: Input, edit out: Outbox) {
   match input {
     :started => @recover(edit out)
-    :peer_opened => @greet(edit out)
+    :peer_opened if @link is :apart => @greet(edit out)
+    :peer_opened => panic("a connection closes before the next one opens")
     :peer_closed => @lose_peer(edit out)
     :from_peer(message) => @hear_peer(message, edit out)
     :tiebreaker_opened => @has_tiebreaker = true
@@ -113,13 +122,13 @@ fn Server.hear_peer(edit self, message: PeerMessage, edit out: Outbox) {
     }
     (:source(_), :ready(marks)) => @start_copy(marks, edit out)
     (:target, :block(block, content)) => @receive_block(block, content, edit out)
-    (:source(_), :block_stored(block)) => @confirm_block(block, edit out)
+    (:copying(_), :block_stored(block)) => @confirm_block(block, edit out)
     (:target, :finish(history)) => @adopt(history, edit out)
     (_, :may_i_lead) => @answer_candidate(edit out)
-    (:source(_) | :in_sync, :consent) => @take_lead(edit out)
-    (:source(_) | :in_sync, :veto) => @end_candidacy(:vetoed, edit out)
+    (_, :consent) if @link.can_mirror() => @take_lead(edit out)
+    (_, :veto) if @link.can_mirror() => @end_candidacy(:vetoed, edit out)
     (:target | :in_sync, :write(write)) => @store_write(write, edit out)
-    (:source(_) | :in_sync, :write_stored) => @confirm_write(edit out)
+    (_, :write_stored(write)) if @link.can_mirror() => @confirm_write(write, edit out)
     else => panic("a connection keeps its messages in order, so each suits the link's state")
   }
 }

@@ -19,7 +19,7 @@ fn Server.report(edit self, edit out: Outbox) {
   status = @status()
   if not @has_tiebreaker or @reported == status { return }
   @reported = status
-  out.messages.push(:status(status))
+  out.to_tiebreaker = status
 }
 
 fn Server.lose_tiebreaker(edit self, edit out: Outbox) {

@@ -55,7 +55,7 @@ fn Server.become_target(edit self, edit out: Outbox) {
 }
 
 fn Server.outdate(edit self, edit out: Outbox) {
-  proved require @link is not :source(_) | :in_sync
+  proved require not @link.can_mirror()
 
   @step_down(edit out)
   if not @disk.is_outdated { out.decide(:outdated) }
@@ -65,7 +65,9 @@ fn Server.outdate(edit self, edit out: Outbox) {
 fn Server.start_copy(edit self, their_marks: [Block], edit out: Outbox) {
   proved require not @disk.is_outdated
 
+  :source(peer_generation) = @link else panic("only a source copies")
   @disk.mark(their_marks)
+  @link = :copying(peer_generation)
   blocks = @disk.marked_blocks()
   out.decide(:copying(blocks))
   for block in blocks { out.tell_peer(:block(block, @disk.blocks[block])) }
@@ -89,7 +91,7 @@ fn Server.confirm_block(edit self, block: Block, edit out: Outbox) {
 
 // The source stops being alone, on disk, before the target can hear that it's up to date.
 fn Server.finish_if_copied(edit self, edit out: Outbox) {
-  :source(peer_generation) = @link else panic("only a source copies")
+  :copying(peer_generation) = @link else panic("only a copy finishes")
   if not @disk.marks.is_empty() { return }
   out.decide(:resynchronized(@disk.next_generation(@side)))
   @link = :in_sync

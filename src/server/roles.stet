@@ -11,7 +11,7 @@ fn Server.promotion_refusal(self) -> Refusal? {
     :comparing => :comparing
     :apart | :stopped(_) => if @has_tiebreaker { none } else { :no_quorum }
     :target => :outdated
-    :source(_) | :in_sync => none
+    :source(_) | :copying(_) | :in_sync => none
   }
 }
 

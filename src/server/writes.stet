@@ -14,7 +14,9 @@ fn Server.accept_write(edit self, write: Write, edit out: Outbox) {
 fn Server.start_writes(edit self, edit out: Outbox) -> ignorable Delay? {
   while @waiting.first() is some(write) {
     match @link {
-      :source(_) | :in_sync => if not @mirror(write, edit out) { return :journal_full }
+      :source(_) | :copying(_) | :in_sync => if not @mirror(write, edit out) {
+        return :journal_full
+      }
       :comparing => return :comparing
       :apart | :stopped(_) if @is_backed => @write_alone(write, edit out)
       :apart | :stopped(_) | :target => return :no_backing
@@ -61,12 +63,13 @@ fn Server.idle_region(self) -> Region? {
 
 fn Server.store_write(edit self, write: Write, edit out: Outbox) {
   @disk.store(write.block, :written(write))
-  out.tell_peer(:write_stored)
+  out.tell_peer(:write_stored(write))
 }
 
 // The peer answers writes in the order that they were sent.
-fn Server.confirm_write(edit self, edit out: Outbox) {
+fn Server.confirm_write(edit self, stored: Write, edit out: Outbox) {
   write = @in_flight.take_oldest() else panic("the peer only answers a write that it was sent")
+  if write != stored { panic("the peer answers the oldest write first") }
   out.decide(:acknowledged(write, false))
 }
 
