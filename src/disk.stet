@@ -116,6 +116,12 @@ pub fn Disk.outdate(edit self) {
 
 // Makes it a blank disk that needs every block.
 pub fn Disk.forget_history(edit self) {
+  claim every block: Block {
+    @marks.has(block) == (block < @geometry.blocks or (old @marks).has(block))
+  }
+
+  claim @history.size == 0 and @is_outdated
+
   @history.clear()
   @is_outdated = true
   for block in 0..@geometry.blocks { @marks.add(block) }

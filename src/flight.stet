@@ -30,6 +30,14 @@ pub fn Flight.add(edit self, take write: Write, region: Region) {
 }
 
 pub fn Flight.take_oldest(edit self) -> Write? {
+  claim if result is some(write) {
+    (old @writes).size > 0
+      and (old @writes).items()[0].write == write
+      and @writes.items() == (old @writes).items()[1..]
+  } else {
+    @is_empty() and (old self).is_empty()
+  }
+
   oldest = try @writes.pop_front()
   edit count = @counts.get(oldest.region) else panic("every write is counted")
   count -= 1

@@ -52,6 +52,13 @@ pub type Server {
   // Only a primary counts as backed, and only once its disk records that it's alone.
   claim if @is_backed { @role is :primary and @disk.is_alone }
 
+  // A foreign disk is never backed.
+  claim if @is_backed { not @disk.is_foreign() }
+
+  // Only a primary has writes to make, and they're only in flight while it has its peer.
+  claim if @waiting.size > 0 { @role is :primary }
+  claim if @in_flight.writes.size > 0 { @role is :primary and @link.can_mirror() }
+
   // The journal covers every write in flight.
   claim @in_flight.writes.all(each => {
     each.region == @disk.geometry.region_of(each.write.block) and @disk.journal.has(each.region)
@@ -78,6 +85,10 @@ pub data Outbox {
   decisions: List<Decision> = [],
 }
 
+pub spec fn Outbox.is_empty(self) -> Bool {
+  @to_peer.size == 0 and @to_tiebreaker is none and @decisions.size == 0
+}
+
 fn Outbox.tell_peer(edit self, take message: PeerMessage) { @to_peer.push(message) }
 
 fn Outbox.decide(edit self, take decision: Decision) { @decisions.push(decision) }
@@ -88,12 +99,80 @@ pub fn Server.fail_power_after(edit self, updates: Count) { @disk.fail_power_aft
 
 // Forgets everything but the disk.
 pub fn Server.crash(edit self, edit out: Outbox) {
+  claim identical(@disk.blocks, old @disk.blocks) and @disk.history == old @disk.history
+  claim identical(@disk.marks, old @disk.marks) and @disk.journal == old @disk.journal
+  claim @disk.is_outdated == old @disk.is_outdated
+
   @abandon_writes(edit out)
   @disk.fail_power_after(none)
   self = Server.new(@side, @disk)
 }
 
 pub fn Server.handle(edit self, input: Input, edit out: Outbox) {
+  proved require out.is_empty()
+
+  // A source finishes only when it has no marks left.
+  claim if out.to_peer.any(message => message is :finish(_)) { @disk.marks.is_empty() }
+
+  // A disk stops being outdated only when a copy ends.
+  claim if old @disk.is_outdated and not @disk.is_outdated {
+    old @link is :target and input is :from_peer(:finish(_))
+  }
+
+  // A mirrored write is acknowledged only when the peer says that it has stored that write.
+  claim every decision in out.decisions {
+    if decision is :acknowledged(write, false) { input == :from_peer(:write_stored(write)) }
+  }
+
+  // Until it takes part in a copy, a server changes no block of a foreign disk.
+  claim if old @disk.is_foreign() and old @link is :apart | :comparing | :stopped(_) {
+    @link.can_mirror() or @disk.blocks == old @disk.blocks
+  }
+
+  @react(input, edit out)
+  @finish_if_copied(edit out)
+  @report(edit out)
+  delay = @start_writes(edit out)
+  if input is :write(write) and delay is some(reason) { out.decide(:delayed(write, reason)) }
+}
+
+// Of the parts of `handle`, only this one can clear a mark or the journal, or answer the peer.
+fn Server.react(edit self, input: Input, edit out: Outbox) {
+  proved require out.is_empty()
+
+  // A source adds the target's marks to its own before it copies.
+  claim if old @link is not :copying(_) and @link is :copying(_) {
+    input is :from_peer(:ready(theirs)) and every block in theirs { @disk.marks.has(block) }
+  }
+
+  // A mark is only cleared by storing the source's block, or by hearing that the target has.
+  claim every block in old @disk.marks {
+    @disk.marks.has(block) or input == :from_peer(:block_stored(block)) or @has_copied(input, block)
+  }
+
+  // A server only says that it has stored what is on its disk.
+  claim every message in out.to_peer {
+    match message {
+      :block_stored(block) => @has_copied(input, block)
+      :write_stored(write) => @disk.blocks.get(write.block) == :written(write)
+      else => message is not :finish(_)
+    }
+  }
+
+  // A mark or the journal covers a write in flight, until the peer says that it has stored it.
+  claim (old @in_flight).writes.all(each => {
+    @disk.is_covered(each.write.block) or input == :from_peer(:write_stored(each.write))
+  })
+
+  claim every decision in out.decisions {
+    if decision is :acknowledged(write, _) { input == :from_peer(:write_stored(write)) }
+  }
+
+  // A server that's stopped keeps a foreign disk's history too, until an operator discards it.
+  claim if old @disk.is_foreign() and old @link is :apart | :comparing | :stopped(_) {
+    @disk.blocks == old @disk.blocks and (@disk.history == old @disk.history or input is :discard)
+  }
+
   match input {
     :started => @recover(edit out)
     :peer_opened if @link is :apart => @greet(edit out)
@@ -108,12 +187,15 @@ pub fn Server.handle(edit self, input: Input, edit out: Outbox) {
     :discard => @discard(edit out)
     :write(write) => @accept_write(write, edit out)
   }
-
-  @report(edit out)
-  @start_writes(edit out)
 }
 
-fn Server.hear_peer(edit self, message: PeerMessage, edit out: Outbox) {
+spec fn Server.has_copied(self, input: Input, block: Block) -> Bool {
+  input is :from_peer(:block(sent, content))
+    and sent == block
+    and @disk.blocks.get(block) == content
+}
+
+inline fn Server.hear_peer(edit self, message: PeerMessage, edit out: Outbox) {
   match (@link, message) {
     (:comparing, :hello(theirs)) => @compare(theirs, edit out)
     (:stopped(_), :hello(theirs)) => {  // An operator has discarded the peer's history.
@@ -122,7 +204,7 @@ fn Server.hear_peer(edit self, message: PeerMessage, edit out: Outbox) {
     }
     (:source(_), :ready(marks)) => @start_copy(marks, edit out)
     (:target, :block(block, content)) => @receive_block(block, content, edit out)
-    (:copying(_), :block_stored(block)) => @confirm_block(block, edit out)
+    (:copying(_), :block_stored(block)) => @disk.unmark(block)
     (:target, :finish(history)) => @adopt(history, edit out)
     (_, :may_i_lead) => @answer_candidate(edit out)
     (_, :consent) if @link.can_mirror() => @take_lead(edit out)

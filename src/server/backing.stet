@@ -50,6 +50,8 @@ fn Server.hear_ruling(edit self, ruling: Ruling, edit out: Outbox) {
 
 // The new generation is on disk before any write that the peer won't have.
 fn Server.use_backing(edit self, edit out: Outbox) {
+  proved require @is_without_peer() and not @disk.is_foreign()
+
   if @role is :secondary { return }
   if not @disk.is_alone {
     out.decide(:went_alone(@disk.next_generation(@side)))

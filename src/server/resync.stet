@@ -20,6 +20,8 @@ fn Server.summary(self) -> Summary {
 
 // Nothing in the summary may change until the peer's hello arrives, or the plans could differ.
 fn Server.greet(edit self, edit out: Outbox) {
+  proved require @link is :apart | :stopped(_)
+
   @end_candidacy(:connection_changed, edit out)
   @link = :comparing
   out.tell_peer(:hello(@summary()))
@@ -64,6 +66,7 @@ fn Server.outdate(edit self, edit out: Outbox) {
 
 fn Server.start_copy(edit self, their_marks: [Block], edit out: Outbox) {
   proved require not @disk.is_outdated
+  claim every message in out.to_peer { message is :block(_, _) or (old out).to_peer.has(message) }
 
   :source(peer_generation) = @link else panic("only a source copies")
   @disk.mark(their_marks)
@@ -71,7 +74,6 @@ fn Server.start_copy(edit self, their_marks: [Block], edit out: Outbox) {
   blocks = @disk.marked_blocks()
   out.decide(:copying(blocks))
   for block in blocks { out.tell_peer(:block(block, @disk.blocks[block])) }
-  @finish_if_copied(edit out)
 }
 
 // On both disks a mark stays until the block is stored, so an interrupted copy resumes.
@@ -84,14 +86,9 @@ fn Server.receive_block(edit self, block: Block, content: Content, edit out: Out
   out.tell_peer(:block_stored(block))
 }
 
-fn Server.confirm_block(edit self, block: Block, edit out: Outbox) {
-  @disk.unmark(block)
-  @finish_if_copied(edit out)
-}
-
 // The source stops being alone, on disk, before the target can hear that it's up to date.
 fn Server.finish_if_copied(edit self, edit out: Outbox) {
-  :copying(peer_generation) = @link else panic("only a copy finishes")
+  :copying(peer_generation) = @link else return
   if not @disk.marks.is_empty() { return }
   out.decide(:resynchronized(@disk.next_generation(@side)))
   @link = :in_sync

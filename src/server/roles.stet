@@ -54,6 +54,8 @@ fn Server.demote(edit self, edit out: Outbox) {
 
 // With no write in flight, the marks cover every difference, and the journal can go.
 fn Server.step_down(edit self, edit out: Outbox) {
+  proved require @in_flight.is_empty()
+
   if @role is :primary { out.decide(:stepped_down) }
   @abandon_writes(edit out)
   @role = :secondary

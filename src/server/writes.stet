@@ -7,12 +7,15 @@ part of server
 fn Server.accept_write(edit self, write: Write, edit out: Outbox) {
   if @role is not :primary { return out.decide(:rejected(write)) }
   @waiting.push_back(write)
-  if @start_writes(edit out) is some(delay) { out.decide(:delayed(write, delay)) }
 }
 
 // Starts waiting writes in order, and returns what holds up the rest, if any are left.
-fn Server.start_writes(edit self, edit out: Outbox) -> ignorable Delay? {
+fn Server.start_writes(edit self, edit out: Outbox) -> Delay? {
+  claim @has_only_started_writes(out, old self, old out)
+
   while @waiting.first() is some(write) {
+    invariant @has_only_started_writes(out, old self, old out)
+
     match @link {
       :source(_) | :copying(_) | :in_sync => if not @mirror(write, edit out) {
         return :journal_full
@@ -28,6 +31,19 @@ fn Server.start_writes(edit self, edit out: Outbox) -> ignorable Delay? {
   none
 }
 
+spec fn Server.has_only_started_writes(self, out: Outbox, before: Server, earlier: Outbox) -> Bool {
+  can_write = before.waiting.size > 0 and (before.is_backed or before.link.can_mirror())
+  (can_write or @disk.blocks == before.disk.blocks)
+    and @waiting.size <= before.waiting.size
+    and (every block in before.disk.marks { @disk.marks.has(block) })
+    and (not before.link.can_mirror() or identical(@disk.marks, before.disk.marks))
+    and before.in_flight.writes.items().is_prefix_of(@in_flight.writes.items())
+    and (every message in out.to_peer { message is :write(_) or earlier.to_peer.has(message) })
+    and every decision in out.decisions {
+      decision is not :acknowledged(_, false) or earlier.decisions.has(decision)
+    }
+}
+
 fn Server.write_alone(edit self, write: Write, edit out: Outbox) {
   proved require @is_backed
   claim if succeeds {
@@ -41,6 +57,8 @@ fn Server.write_alone(edit self, write: Write, edit out: Outbox) {
 
 // Returns false, and does nothing, if there's no room in the journal.
 fn Server.mirror(edit self, write: Write, edit out: Outbox) -> Bool {
+  proved require @role is :primary and @link.can_mirror()
+
   region = @disk.geometry.region_of(write.block)
   if not @disk.journal.has(region) {
     is_full = @disk.journal.size >= @disk.geometry.journal_size
@@ -87,6 +105,11 @@ fn Server.recall_writes(edit self, edit out: Outbox) {
 }
 
 fn Server.abandon_writes(edit self, edit out: Outbox) {
+  claim @in_flight.is_empty() and @waiting.is_empty()
+  claim every decision in out.decisions {
+    decision is :abandoned(_) or (old out).decisions.has(decision)
+  }
+
   while @in_flight.take_oldest() is some(write) { out.decide(:abandoned(write)) }
   while @waiting.pop_front() is some(write) { out.decide(:abandoned(write)) }
 }
