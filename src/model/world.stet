@@ -1,0 +1,206 @@
+// The three machines and their network, as far as they matter to one block. A world is seen from
+// one server, `me`, and `flipped` sees it from the other.
+part generations, votes
+
+import ./machine { Machine, Move }
+import ./mail { Mail }
+
+// What a server has told the tiebreaker. Its number is -1 if its disk is blank or foreign.
+pub spec data Report { number: Int, is_alone: Bool }
+
+// What lies between one server and the tiebreaker.
+pub spec data Line {
+  reports: List<Report> = [],  // On their way to the tiebreaker.
+  known: Report? = none,       // The last one that it heard.
+  has_vote: Bool = false,
+  backings: List<Int> = [],  // The generations of the backings on their way to the server.
+  is_flushed: Bool = true,   // The server can't report until those have all arrived.
+}
+
+pub spec data Site { machine: Machine, inbox: Mail, line: Line }
+
+pub spec data World {
+  block: Int,
+  me: Site,
+  peer: Site,
+  is_connected: Bool,
+  vote: Int,          // The generation of the tiebreaker's last vote, or -1.
+  made: Int,          // The newest write that a client has made.
+  acknowledged: Int,  // The newest write to this block that was acknowledged, or 0.
+}
+
+pub spec fn World.flipped(self) -> World { World { ..self, me: @peer, peer: @me } }
+
+// Whether what `me` sends now is put on the wire.
+pub spec fn World.can_send(self) -> Bool { @is_connected and @me.inbox.notices == 0 }
+
+// Both servers are on the same open connection.
+pub spec fn World.is_live(self) -> Bool { @can_send() and @peer.inbox.notices == 0 }
+
+// `inbox` is what's left once the move has used up its packet.
+pub spec fn World.allows(self, move: Move, inbox: Mail) -> Bool {
+  @me.machine.allows(move)
+    and inbox.is_possible()
+    and @me.inbox == move.cause().mail().then(inbox)
+    and if move is :use_backing { @me.line.backings.has(@me.machine.number) }
+    and if move is :accept(write) { write.block == @block and write.id > @made }
+}
+
+pub spec fn World.after(self, move: Move, inbox: Mail) -> World {
+  can_send = @is_connected and inbox.notices == 0
+  sent = if can_send { @me.machine.sends(move) } else { Mail {} }
+  World {
+    ..self,
+    me: Site { ..@me, machine: @me.machine.after(move), inbox },
+    peer: Site { ..@peer, inbox: @peer.inbox.then(sent) },
+    made: if move is :accept(write) { write.id } else { @made },
+    acknowledged: max(@acknowledged, @me.machine.acknowledges(move)),
+  }
+}
+
+// A connection closes or opens. The last messages in either direction may be lost.
+pub spec fn World.may_break_to(self, later: World) -> Bool {
+  (up, down) = (later.me.inbox, later.peer.inbox)
+  later == World {
+    ..self,
+    me: Site { ..@me, inbox: up },
+    peer: Site { ..@peer, inbox: down },
+    is_connected: later.is_connected,
+  }
+    and up.is_start_of(@me.inbox)
+    and down.is_start_of(@peer.inbox)
+    and if later.is_connected {
+      up.notices > 0 and down.notices > 0 and not up.is_fresh and not down.is_fresh
+    }
+}
+
+pub spec fn World.crashed(self, wreck: Machine) -> World {
+  line = Line { ..@me.line, backings: [], is_flushed: true }
+  World { ..self, me: Site { machine: wreck, inbox: Mail {}, line }, is_connected: false }
+}
+
+// What `me` sent is lost with its disk.
+pub spec fn World.swapped(self) -> World {
+  stranger = Machine {
+    number: -1,
+    is_foreign: true,
+    is_alone: false,
+    is_outdated: false,
+    content: :foreign,
+    is_marked: false,
+  }
+
+  World { ..@crashed(stranger), peer: Site { ..@peer, inbox: Mail {} } }
+}
+
+pub spec fn World.allows_swap(self) -> Bool {
+  peer = @peer.machine
+  peer.number >= 0 and peer.number >= @me.machine.number and not peer.is_outdated
+}
+
+pub spec fn World.reported(self) -> World {
+  report = Report { number: @me.machine.number, is_alone: @me.machine.is_alone }
+  World {
+    ..self,
+    me: Site { ..@me, line: Line { ..@me.line, reports: @me.line.reports + [report] } },
+  }
+}
+
+pub spec fn World.allows_report(self) -> Bool {
+  not @me.line.is_flushed or @me.line.backings.size == 0
+}
+
+// Packets to and from the tiebreaker are lost or delivered, and it may vote and rule.
+pub spec fn World.may_rule_to(self, later: World) -> Bool {
+  later == World {
+    ..self,
+    me: Site { ..@me, line: later.me.line },
+    peer: Site { ..@peer, line: later.peer.line },
+    vote: later.vote,
+  }
+    and @may_rule_on_me(later)
+    and @flipped().may_rule_on_me(later.flipped())
+}
+
+spec fn World.may_rule_on_me(self, later: World) -> Bool {
+  (was, now) = (@me.line, later.me.line)
+  (now.known == was.known or (now.known is some(heard) and was.reports.has(heard)))
+    and (every report in now.reports { was.reports.has(report) })
+    and (now.is_flushed or not was.is_flushed or now.known is not none)
+    and (every number in now.backings {
+      was.backings.has(number)
+        or (now.known is some(known)
+          and known.number == number
+          and (known.is_alone or (now.has_vote and later.vote == number)))
+    })
+    and if later.vote == @vote {
+      now.has_vote == was.has_vote
+    } else {
+      later.vote > @vote
+        and now.has_vote != later.peer.line.has_vote
+        and (now.has_vote or (now.known is some(known) and known.number <= later.vote))
+    }
+}
+
+// The tiebreaker crashes. What it has sent may still arrive.
+pub spec fn World.forgotten(self) -> World {
+  World {
+    ..self,
+    me: Site { ..@me, line: Line { backings: @me.line.backings } },
+    peer: Site { ..@peer, line: Line { backings: @peer.line.backings } },
+    vote: -1,
+  }
+}
+
+// What's true of every world that a cluster can reach.
+pub spec fn World.is_sound(self) -> Bool {
+  opaque
+  @is_sound_for_me() and @flipped().is_sound_for_me()
+}
+
+spec fn World.is_sound_for_me(self) -> Bool {
+  @keeps_wires() and @keeps_generations() and @keeps_copies() and @keeps_votes()
+}
+
+pub proof fn flip_is_safe(world: World) { claim world.flipped().is_sound() == world.is_sound() }
+
+pub proof fn move_is_safe(world: World, move: Move, inbox: Mail) {
+  require world.is_sound(), world.allows(move, inbox)
+  claim world.after(move, inbox).is_sound() by { cases move }
+}
+
+pub proof fn break_is_safe(world: World, later: World) {
+  require world.is_sound(), world.may_break_to(later)
+  claim later.is_sound()
+}
+
+pub proof fn crash_is_safe(world: World, wreck: Machine) {
+  require world.is_sound(), world.me.machine.may_crash_to(wreck)
+  claim world.crashed(wreck).is_sound()
+}
+
+pub proof fn swap_is_safe(world: World) {
+  require world.is_sound(), world.allows_swap()
+  claim world.swapped().is_sound()
+}
+
+pub proof fn report_is_safe(world: World) {
+  require world.is_sound(), world.allows_report()
+  claim world.reported().is_sound()
+}
+
+pub proof fn ruling_is_safe(world: World, later: World) {
+  require world.is_sound(), world.may_rule_to(later)
+  claim later.is_sound()
+}
+
+pub proof fn forgetting_is_safe(world: World) {
+  require world.is_sound()
+  claim world.forgotten().is_sound()
+}
+
+pub proof fn soundness_keeps_the_rules(world: World) {
+  require world.is_sound()
+  claim not (world.me.machine.is_alone and world.peer.machine.is_alone)
+  claim if world.me.machine.is_foreign { world.me.machine.content is :foreign }
+}
