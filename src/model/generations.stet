@@ -52,3 +52,21 @@ spec fn World.keeps_copies(self) -> Bool {
         and me.number == (if me.is_alone { number + 1 } else { number })
     }
 }
+
+proof fn move_keeps_wires(world: World, move: Move, inbox: Mail) {
+  require world.is_sound(), world.allows(move, inbox)
+  claim world.after(move, inbox).keeps_wires() by { cases move }
+  claim world.after(move, inbox).flipped().keeps_wires() by { cases move }
+}
+
+proof fn move_keeps_generations(world: World, move: Move, inbox: Mail) {
+  require world.is_sound(), world.allows(move, inbox)
+  claim world.after(move, inbox).keeps_generations() by { cases move }
+  claim world.after(move, inbox).flipped().keeps_generations() by { cases move }
+}
+
+proof fn move_keeps_copies(world: World, move: Move, inbox: Mail) {
+  require world.is_sound(), world.allows(move, inbox)
+  claim world.after(move, inbox).keeps_copies() by { cases move }
+  claim world.after(move, inbox).flipped().keeps_copies() by { cases move }
+}

@@ -47,3 +47,9 @@ spec fn World.keeps_votes(self) -> Bool {
         and if @vote < number { @will_show_past(number) }
     }
 }
+
+proof fn move_keeps_votes(world: World, move: Move, inbox: Mail) {
+  require world.is_sound(), world.allows(move, inbox)
+  claim world.after(move, inbox).keeps_votes() by { cases move }
+  claim world.after(move, inbox).flipped().keeps_votes() by { cases move }
+}

@@ -1,9 +1,10 @@
 // The three machines and their network, as far as they matter to one block. A world is seen from
 // one server, `me`, and `flipped` sees it from the other.
-part generations, votes
+part generations, roles, votes, writes
 
+import ../volume { Content }
 import ./machine { Machine, Move }
-import ./mail { Mail }
+import ./mail { Mail, Value }
 
 // What a server has told the tiebreaker. Its number is -1 if its disk is blank or foreign.
 pub spec data Report { number: Int, is_alone: Bool }
@@ -159,14 +160,34 @@ pub spec fn World.is_sound(self) -> Bool {
 }
 
 spec fn World.is_sound_for_me(self) -> Bool {
-  @keeps_wires() and @keeps_generations() and @keeps_copies() and @keeps_votes()
+  @keeps_wires()
+    and @keeps_generations()
+    and @keeps_copies()
+    and @keeps_votes()
+    and @keeps_roles()
+    and @keeps_order()
+    and @keeps_receipts()
+    and @keeps_marks()
+    and @keeps_acknowledged()
+    and @keeps_differences()
 }
 
 pub proof fn flip_is_safe(world: World) { claim world.flipped().is_sound() == world.is_sound() }
 
 pub proof fn move_is_safe(world: World, move: Move, inbox: Mail) {
   require world.is_sound(), world.allows(move, inbox)
-  claim world.after(move, inbox).is_sound() by { cases move }
+  claim world.after(move, inbox).is_sound()
+
+  move_keeps_wires(world, move, inbox)
+  move_keeps_generations(world, move, inbox)
+  move_keeps_copies(world, move, inbox)
+  move_keeps_votes(world, move, inbox)
+  move_keeps_roles(world, move, inbox)
+  move_keeps_order(world, move, inbox)
+  move_keeps_receipts(world, move, inbox)
+  move_keeps_marks(world, move, inbox)
+  move_keeps_acknowledged(world, move, inbox)
+  move_keeps_differences(world, move, inbox)
 }
 
 pub proof fn break_is_safe(world: World, later: World) {
@@ -203,4 +224,20 @@ pub proof fn soundness_keeps_the_rules(world: World) {
   require world.is_sound()
   claim not (world.me.machine.is_alone and world.peer.machine.is_alone)
   claim if world.me.machine.is_foreign { world.me.machine.content is :foreign }
+  claim world.me.machine.number >= 0 or world.peer.machine.number >= 0
+  claim if world.me.machine.number >= world.peer.machine.number {
+    world.rank(world.me.machine.content) >= world.acknowledged
+  }
+
+  claim if world.me.machine.content != world.peer.machine.content {
+    [world.me.machine, world.peer.machine].any(machine => {
+      machine.is_marked or machine.in_flight.size > 0 or machine.is_foreign
+    })
+  }
+
+  claim if world.is_live() and world.me.machine.phase is :in_sync {
+    not world.me.machine.is_marked
+      and not world.peer.machine.is_marked
+      and not world.peer.machine.is_foreign
+  }
 }
