@@ -3,7 +3,7 @@
 // Each update is atomic and durable, and the power can fail after any one of them. So the order of
 // a server's updates matters, as it does on a real disk.
 import json { Json }
-import ./history { Generation }
+import ./history { Generation, History }
 import ./volume { Block, Content, Count, Geometry, Region, Side, Write }
 
 pub data PowerCut {}
@@ -11,8 +11,8 @@ pub data PowerCut {}
 pub type Disk {
   pub readonly geometry: Geometry,
   pub readonly blocks: List<Content>,
-  // Oldest first. It reaches back to the last generation that the peer is known to have had.
-  pub readonly history: List<Generation>,
+  // It reaches back to the last generation that the peer is known to have had.
+  pub readonly history: History,
   // The current generation was begun without the peer, which is therefore outdated.
   pub readonly is_alone: Bool = false,
   pub readonly is_outdated: Bool = false,
@@ -22,6 +22,7 @@ pub type Disk {
   pub readonly journal: List<Region> = [],
   updates_until_power_cut: Count? = none,
 }
+  claim @blocks.size == @geometry.blocks
 
 pub Disk is Json
 
@@ -75,7 +76,9 @@ pub fn Disk.store(edit self, block: Block, take content: Content) {
 
 // Marks that are set already cost no update.
 pub fn Disk.mark(edit self, blocks: [Block]) {
-  claim every block in blocks { @marks.has(block) }
+  claim every block: Block {
+    @marks.has(block) == (blocks.has(block) or (old @marks).has(block))
+  }
 
   if blocks.all(block => @marks.has(block)) { return }
   @marks.extend(blocks)
@@ -86,7 +89,13 @@ pub fn Disk.unmark(edit self, block: Block) {
   if @marks.swap_remove(block) { @end_update() }
 }
 
-pub fn Disk.marked_blocks(self) -> List<Block> { @marks.keys().sorted() }
+pub fn Disk.marked_blocks(self) -> List<Block> {
+  claim every block: Block {
+    result.count_of(block) == if @marks.has(block) { 1 } else { 0 }
+  }
+
+  @marks.keys().sorted()
+}
 
 pub fn Disk.activate(edit self, region: Region, retiring: Region?) {
   @journal.retain(active => active != retiring)
@@ -96,7 +105,7 @@ pub fn Disk.activate(edit self, region: Region, retiring: Region?) {
 
 pub fn Disk.journaled_blocks(self) -> List<Block> {
   claim every block: Block {
-    if block < @geometry.blocks and @journal.has(@geometry.region_of(block)) { result.has(block) }
+    result.has(block) == (block < @geometry.blocks and @journal.has(@geometry.region_of(block)))
   }
 
   @journal.sorted().flat_map(region => @geometry.blocks_in(region))
@@ -150,7 +159,7 @@ pub fn Disk.begin_shared(edit self, author: Side, peer_generation: Generation?) 
 }
 
 // Ends a resynchronization at its target.
-pub fn Disk.adopt(edit self, take history: List<Generation>) {
+pub fn Disk.adopt(edit self, take history: History) {
   @history = history
   @is_alone = false
   @is_outdated = false

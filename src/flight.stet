@@ -1,6 +1,6 @@
 // The writes that are on the primary's disk and on their way to its peer's, oldest first.
 import json { Json }
-import ./volume { Region, Write }
+import ./volume { Block, Region, Write }
 
 pub data Flying { write: Write, region: Region }
 
@@ -17,6 +17,10 @@ pub Flight is Json
 pub fn Flight.new() -> Flight { Flight {} }
 
 pub fn Flight.is_empty(self) -> Bool { @writes.is_empty() }
+
+pub spec fn Flight.to_block(self, block: Block) -> [Write] {
+  @writes.items().map(each => each.write).filter(write => write.block == block)
+}
 
 pub fn Flight.touches(self, region: Region) -> Bool {
   claim result == @writes.any(each => each.region == region)

@@ -17,10 +17,17 @@ pub Generation is Shown {
   }
 }
 
-// What a server tells its peer when they meet. The history is oldest first, and a blank disk has
-// none.
+// Oldest first, and all of one volume. A blank disk has none.
+pub type History = List<Generation> where is_one_line(it)
+
+fn is_one_line(history: [Generation]) -> Bool {
+  newest = history.last() else return true
+  history.all(past => past.volume == newest.volume and past.number <= newest.number)
+}
+
+// What a server tells its peer when they meet.
 pub data Summary {
-  history: List<Generation>,
+  history: History,
   is_outdated: Bool = false,
   is_primary: Bool = false,
   has_marks: Bool = false,

@@ -3,7 +3,7 @@ const g2a = Generation { volume: :ours, number: 2, author: :a }
 const g2b = Generation { volume: :ours, number: 2, author: :b }
 const x1 = Generation { volume: :foreign, number: 1, author: :a }
 
-fn at(take history: List<Generation>) -> Summary { Summary { history } }
+fn at(take history: History) -> Summary { Summary { history } }
 
 test "the disk whose history continues the other's is the source" {
   expect plan(at([g1, g2a]), at([g1])) == :copy_from(:a, :newer)

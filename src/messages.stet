@@ -1,5 +1,5 @@
 // What the machines send each other.
-import ./history { Generation, Summary }
+import ./history { History, Summary }
 import ./tiebreaker { Ruling, Status }
 import ./volume { Block, Content, Write }
 
@@ -8,7 +8,7 @@ pub type PeerMessage =
   | ready(marks: List<Block>)  // The target has recorded that it's outdated, and wants these too.
   | block(Block, Content)
   | block_stored(Block)
-  | finish(history: List<Generation>)
+  | finish(History)
   | may_i_lead
   | consent
   | veto

@@ -2,14 +2,17 @@
 // own disk, and leaves its messages and decisions in an outbox. No rule depends on a clock.
 //
 // The power can fail after any disk update, which ends the call with a PowerCut.
-part server/backing, server/resync, server/roles, server/writes
+part server/backing, server/modeled, server/resync, server/roles, server/writes
 
 import json { Json }
 import ./decisions { Decision, Delay, Refusal }
 import ./disk { Disk }
 import ./flight { Flight }
-import ./history { Generation, Obstacle, Summary }
+import ./history { Generation, History, Obstacle, Summary }
 import ./messages { PeerMessage }
+import ./model/machine { Machine, Move, Phase }
+import ./model/turn { Turn }
+import ./model/view { mail_in, newest_acknowledged, note_of, number_of }
 import ./tiebreaker { Request, Ruling, Status }
 import ./volume { Block, Content, Count, Region, Side, Write }
 

@@ -19,7 +19,7 @@ pub fn Geometry.region_of(self, block: Block) -> Region { block / @region_size }
 // The last region may be shorter than the others.
 pub fn Geometry.blocks_in(self, region: Region) -> List<Block> {
   claim every block: Block {
-    if block < @blocks and @region_of(block) == region { result.has(block) }
+    result.has(block) == (block < @blocks and @region_of(block) == region)
   }
 
   first = region * @region_size

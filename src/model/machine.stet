@@ -40,9 +40,6 @@ pub spec fn Machine.may_crash_to(self, wreck: Machine) -> Bool {
   wreck == @disk() or wreck == Machine { ..@disk(), is_marked: true }
 }
 
-// A machine, with what it has sent, and the newest write that it has acknowledged.
-pub spec data Turn { machine: Machine, sent: Mail = Mail {}, acknowledged: Int = 0 }
-
 pub spec type Move =
   | idle
   | meet
@@ -61,6 +58,7 @@ pub spec type Move =
   | take_lead
   | concede
   | withdraw
+  | lose_backing
   | step_down
   | outdate
   | use_backing
@@ -92,7 +90,7 @@ pub spec fn Move.cause(self) -> Note {
 pub spec fn Machine.allows(self, move: Move) -> Bool {
   is_meeting = @phase is :comparing | :stopped
   match move {
-    :idle | :part | :answer => true
+    :idle | :part | :answer | :lose_backing => true
     :meet => @phase is :apart
     :stop(_) => is_meeting
     :become_source(hello) => is_meeting and not @is_outdated and not (@is_foreign and hello >= 0)
@@ -172,6 +170,7 @@ pub spec fn Machine.after(self, move: Move) -> Machine {
     :adopt(number) => Machine {
       ..self,
       number,
+      is_foreign: number < 0,
       is_alone: false,
       is_outdated: false,
       phase: :in_sync,
@@ -186,6 +185,10 @@ pub spec fn Machine.after(self, move: Move) -> Machine {
     :stand => Machine { ..self, role: :candidate }
     :take_lead => Machine { ..self, role: :primary }
     :concede | :withdraw => @withdrawn()
+    :lose_backing => Machine {
+      ..if @is_without_peer() { @withdrawn() } else { self },
+      is_backed: false,
+    }
     :step_down => @stepped_down()
     :outdate => Machine { ..@stepped_down(), is_outdated: true }
     :use_backing => Machine {
@@ -237,13 +240,5 @@ pub spec fn Machine.acknowledges(self, move: Move) -> Int {
     :write_alone if @waiting.size > 0 => @waiting[0].id
     :confirm_write(write) => write.id
     else => 0
-  }
-}
-
-pub spec fn Turn.make(self, move: Move) -> Turn {
-  Turn {
-    machine: @machine.after(move),
-    sent: @sent.then(@machine.sends(move)),
-    acknowledged: max(@acknowledged, @machine.acknowledges(move)),
   }
 }

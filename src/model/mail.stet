@@ -105,3 +105,8 @@ pub spec fn Note.mail(self) -> Mail {
     :other => Mail {}
   }
 }
+
+pub proof fn grouping_is_ignored(first: Mail, second: Mail, third: Mail) {
+  require first.is_possible(), second.is_possible(), third.is_possible()
+  claim first.then(second).then(third) == first.then(second.then(third))
+}

@@ -220,6 +220,16 @@ pub proof fn forgetting_is_safe(world: World) {
   claim world.forgotten().is_sound()
 }
 
+pub proof fn promising_less_is_safe(world: World, acknowledged: Int) {
+  require world.is_sound(), 0 <= acknowledged <= world.acknowledged
+  claim World { ..world, acknowledged }.is_sound()
+}
+
+pub proof fn inboxes_are_possible(world: World) {
+  require world.is_sound()
+  claim world.me.inbox.is_possible() and world.peer.inbox.is_possible()
+}
+
 pub proof fn soundness_keeps_the_rules(world: World) {
   require world.is_sound()
   claim not (world.me.machine.is_alone and world.peer.machine.is_alone)

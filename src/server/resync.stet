@@ -97,11 +97,11 @@ fn Server.finish_if_copied(edit self, edit out: Outbox) {
   out.tell_peer(:finish(@disk.history))
 }
 
-fn Server.adopt(edit self, generations: [Generation], edit out: Outbox) {
+fn Server.adopt(edit self, generations: History, edit out: Outbox) {
   proved require @link is :target
 
   out.decide(:resynchronized(generations.last() else panic("the source has just begun one")))
-  @disk.adopt(copy generations)
+  @disk.adopt(generations)
   @link = :in_sync
 }
 
