@@ -2,7 +2,7 @@
 // own disk, and leaves its messages and decisions in an outbox. No rule depends on a clock.
 //
 // The power can fail after any disk update, which ends the call with a PowerCut.
-part server/backing, server/modeled, server/resync, server/roles, server/writes
+part server/backing, server/modeled, server/promises, server/resync, server/roles, server/writes
 
 import json { Json }
 import ./decisions { Decision, Delay, Refusal }
@@ -11,8 +11,9 @@ import ./flight { Flight }
 import ./history { Generation, History, Obstacle, Summary }
 import ./messages { PeerMessage }
 import ./model/machine { Machine, Move, Phase }
+import ./model/mail { Mail, Note }
 import ./model/turn { Turn }
-import ./model/view { mail_in, newest_acknowledged, note_of, number_of }
+import ./model/view { acknowledged_by, mail_in, newest_acknowledged, note_of, number_of }
 import ./tiebreaker { Request, Ruling, Status }
 import ./volume { Block, Content, Count, Region, Side, Write }
 
@@ -92,9 +93,22 @@ pub spec fn Outbox.is_empty(self) -> Bool {
   @to_peer.size == 0 and @to_tiebreaker is none and @decisions.size == 0
 }
 
-fn Outbox.tell_peer(edit self, take message: PeerMessage) { @to_peer.push(message) }
+fn Outbox.tell_peer(edit self, take message: PeerMessage) {
+  claim every block: Block {
+    mail_in(@to_peer, block) == mail_in(old @to_peer, block).then(note_of(message, block).mail())
+  }
 
-fn Outbox.decide(edit self, take decision: Decision) { @decisions.push(decision) }
+  @to_peer.push(message)
+}
+
+fn Outbox.decide(edit self, take decision: Decision) {
+  claim every block: Block {
+    newest_acknowledged(@decisions, block)
+      == max(newest_acknowledged(old @decisions, block), acknowledged_by(decision, block))
+  }
+
+  @decisions.push(decision)
+}
 
 pub fn Server.new(side: Side, take disk: Disk) -> Server { Server { side, disk } }
 
@@ -102,9 +116,12 @@ pub fn Server.fail_power_after(edit self, updates: Count) { @disk.fail_power_aft
 
 // Forgets everything but the disk.
 pub fn Server.crash(edit self, edit out: Outbox) {
-  claim identical(@disk.blocks, old @disk.blocks) and @disk.history == old @disk.history
-  claim identical(@disk.marks, old @disk.marks) and @disk.journal == old @disk.journal
-  claim @disk.is_outdated == old @disk.is_outdated
+  claim @is_reset() and @disk.geometry == old @disk.geometry
+  claim every block: Block { at_rest(@disk, block) == at_rest(old @disk, block) }
+  claim out.to_peer == old out.to_peer and out.to_tiebreaker == old out.to_tiebreaker
+  claim every block: Block {
+    newest_acknowledged(out.decisions, block) == newest_acknowledged(old out.decisions, block)
+  }
 
   @abandon_writes(edit out)
   @disk.fail_power_after(none)
@@ -113,6 +130,15 @@ pub fn Server.crash(edit self, edit out: Outbox) {
 
 pub fn Server.handle(edit self, input: Input, edit out: Outbox) {
   proved require out.is_empty()
+
+  // The proof about the three machines together rests on these two.
+  claim every block in 0..@disk.geometry.blocks {
+    @has_followed_the_model(out, old self, input, block, succeeds)
+  }
+
+  claim if out.to_tiebreaker is some(status) {
+    status.generation == @disk.generation() and status.is_alone == @disk.is_alone
+  }
 
   // A source finishes only when it has no marks left.
   claim if out.to_peer.any(message => message is :finish(_)) { @disk.marks.is_empty() }
@@ -139,41 +165,25 @@ pub fn Server.handle(edit self, input: Input, edit out: Outbox) {
   if input is :write(write) and delay is some(reason) { out.decide(:delayed(write, reason)) }
 }
 
-// Of the parts of `handle`, only this one can clear a mark or the journal, or answer the peer.
 fn Server.react(edit self, input: Input, edit out: Outbox) {
   proved require out.is_empty()
-
-  // A source adds the target's marks to its own before it copies.
-  claim if old @link is not :copying(_) and @link is :copying(_) {
-    input is :from_peer(:ready(theirs)) and every block in theirs { @disk.marks.has(block) }
+  claim every block in 0..@disk.geometry.blocks {
+    @has_answered(out, old self, input, block, succeeds)
   }
 
-  // A mark is only cleared by storing the source's block, or by hearing that the target has.
-  claim every block in old @disk.marks {
-    @disk.marks.has(block) or input == :from_peer(:block_stored(block)) or @has_copied(input, block)
-  }
-
-  // A server only says that it has stored what is on its disk.
-  claim every message in out.to_peer {
-    match message {
-      :block_stored(block) => @has_copied(input, block)
-      :write_stored(write) => @disk.blocks.get(write.block) == :written(write)
-      else => message is not :finish(_)
+  claim @keeps_its_word(out, old self, input)
+  claim every block in 0..@disk.geometry.blocks {
+    start = (old self).before(input, block)
+    if fails {
+      start.ends_in(@wreck(out, block))
+        or start.make(@move_from(old self, input, block)).ends_in(@wreck(out, block))
     }
-  }
-
-  // A mark or the journal covers a write in flight, until the peer says that it has stored it.
-  claim (old @in_flight).writes.all(each => {
-    @disk.is_covered(each.write.block) or input == :from_peer(:write_stored(each.write))
-  })
-
-  claim every decision in out.decisions {
-    if decision is :acknowledged(write, _) { input == :from_peer(:write_stored(write)) }
-  }
-
-  // A server that's stopped keeps a foreign disk's history too, until an operator discards it.
-  claim if old @disk.is_foreign() and old @link is :apart | :comparing | :stopped(_) {
-    @disk.blocks == old @disk.blocks and (@disk.history == old @disk.history or input is :discard)
+  } by {
+    turn.losing_power_is_safe((old self).before(input, block), @wreck(out, block))
+    turn.losing_power_is_safe(
+      (old self).before(input, block).make(@move_from(old self, input, block)),
+      @wreck(out, block),
+    )
   }
 
   match input {
@@ -192,13 +202,14 @@ fn Server.react(edit self, input: Input, edit out: Outbox) {
   }
 }
 
-spec fn Server.has_copied(self, input: Input, block: Block) -> Bool {
-  input is :from_peer(:block(sent, content))
-    and sent == block
-    and @disk.blocks.get(block) == content
-}
+fn Server.hear_peer(edit self, message: PeerMessage, edit out: Outbox) {
+  proved require out.is_empty()
+  claim every block in 0..@disk.geometry.blocks {
+    @has_answered(out, old self, :from_peer(message), block, succeeds)
+  }
 
-inline fn Server.hear_peer(edit self, message: PeerMessage, edit out: Outbox) {
+  claim @keeps_its_word(out, old self, :from_peer(message))
+
   match (@link, message) {
     (:comparing, :hello(theirs)) => @compare(theirs, edit out)
     (:stopped(_), :hello(theirs)) => {  // An operator has discarded the peer's history.

@@ -56,12 +56,12 @@ pub spec fn Turn.ends_in(self, wreck: Turn) -> Bool {
   }
 }
 
-pub proof fn stands_still(turn: Turn) { claim turn.leads_to(turn) }
+pub proof fn standing_still_is_safe(turn: Turn) { claim turn.leads_to(turn) }
 
-pub proof fn carries_on(start: Turn, now: Turn, move: Move) {
-  require start.leads_to(now), move is :finish | :mirror | :write_alone, now.machine.allows(move)
+pub proof fn carrying_on_is_safe(now: Turn, move: Move) {
+  require move is :idle | :finish | :mirror | :write_alone, now.machine.allows(move)
   require now.sent.is_possible()
-  claim start.leads_to(now.make(move))
+  claim now.leads_to(now.make(move))
 
   prove every world: World {
     if world.peer.inbox.is_possible() and now.applied_to(world).is_sound() {
@@ -77,10 +77,10 @@ pub proof fn carries_on(start: Turn, now: Turn, move: Move) {
   }
 }
 
-pub proof fn loses_power(start: Turn, now: Turn, wreck: Turn) {
-  require start.leads_to(now), now.may_crash_to(wreck)
-  claim start.ends_in(wreck)
+pub proof fn losing_power_is_safe(now: Turn, wreck: Turn) {
+  claim if now.may_crash_to(wreck) { now.ends_in(wreck) }
 
+  if not now.may_crash_to(wreck) { return }
   prove every world: World {
     if world.peer.inbox.is_possible() and now.applied_to(world).is_sound() {
       wreck.applied_to(world).crashed(wreck.machine).is_sound()
@@ -100,8 +100,12 @@ pub proof fn loses_power(start: Turn, now: Turn, wreck: Turn) {
   }
 }
 
-pub proof fn goes_further(start: Turn, now: Turn, later: Turn) {
-  require start.leads_to(now)
-  claim if now.leads_to(later) { start.leads_to(later) }
-  claim if now.ends_in(later) { start.ends_in(later) }
+pub proof fn safe_turns_join(start: Turn, now: Turn, later: Turn) {
+  about start.leads_to(now), now.leads_to(later)
+  claim if start.leads_to(now) and now.leads_to(later) { start.leads_to(later) }
+}
+
+pub proof fn safe_turns_end(start: Turn, now: Turn, wreck: Turn) {
+  about start.leads_to(now), now.ends_in(wreck)
+  claim if start.leads_to(now) and now.ends_in(wreck) { start.ends_in(wreck) }
 }

@@ -30,6 +30,12 @@ fn Server.greet(edit self, edit out: Outbox) {
 fn Server.compare(edit self, theirs: Summary, edit out: Outbox) {
   proved require @link is :comparing
 
+  claim every block in 0..@disk.geometry.blocks {
+    move = @move_for(:hello(number_of(theirs.history.last())))
+    start = (old self).turn(old out, block)
+    start.machine.allows(move) and @has_made(move, start, out, block, succeeds)
+  }
+
   mine = @summary()
   plan = if @side is :a { history.plan(mine, theirs) } else { history.plan(theirs, mine) }
   match plan {
@@ -67,13 +73,30 @@ fn Server.outdate(edit self, edit out: Outbox) {
 fn Server.start_copy(edit self, their_marks: [Block], edit out: Outbox) {
   proved require not @disk.is_outdated
   claim every message in out.to_peer { message is :block(_, _) or (old out).to_peer.has(message) }
+  claim every block in 0..@disk.geometry.blocks {
+    @has_made(
+      :start_copy(their_marks.has(block)),
+      (old self).turn(old out, block),
+      out,
+      block,
+      succeeds,
+    )
+  }
 
   :source(peer_generation) = @link else panic("only a source copies")
   @disk.mark(their_marks)
   @link = :copying(peer_generation)
   blocks = @disk.marked_blocks()
   out.decide(:copying(blocks))
-  for block in blocks { out.tell_peer(:block(block, @disk.blocks[block])) }
+  for at, block in blocks {
+    invariant every each: Block {
+      copied = Note.block(@machine(each).content).mail()
+      mail_in(out.to_peer, each) == mail_in(old out.to_peer, each)
+        .then(if blocks[..at].has(each) { copied } else { Mail {} })
+    }
+
+    out.tell_peer(:block(block, @disk.blocks[block]))
+  }
 }
 
 // On both disks a mark stays until the block is stored, so an interrupted copy resumes.
@@ -88,6 +111,13 @@ fn Server.receive_block(edit self, block: Block, content: Content, edit out: Out
 
 // The source stops being alone, on disk, before the target can hear that it's up to date.
 fn Server.finish_if_copied(edit self, edit out: Outbox) {
+  claim every block in 0..@disk.geometry.blocks {
+    @has_gone_on((old self).turn(old out, block), out, block, succeeds)
+  } by {
+    move: Move = if @link == old @link { :idle } else { :finish }
+    own_move_is_safe(self, move, (old self).turn(old out, block), out, block, succeeds)
+  }
+
   :copying(peer_generation) = @link else return
   if not @disk.marks.is_empty() { return }
   out.decide(:resynchronized(@disk.next_generation(@side)))

@@ -1,0 +1,59 @@
+// What a server promises of its reaction to any input, even if the power fails partway through.
+part of server
+
+spec fn Server.keeps_its_word(self, out: Outbox, was: Server, input: Input) -> Bool {
+  @merges_marks(was, input)
+    and @keeps_marks(was, input)
+    and @answers_truly(out, input)
+    and @covers_writes(out, was, input)
+    and @spares_a_foreign_disk(was, input)
+}
+
+// A source adds the target's marks to its own before it copies.
+spec fn Server.merges_marks(self, was: Server, input: Input) -> Bool {
+  if was.link is not :copying(_) and @link is :copying(_) {
+    input is :from_peer(:ready(theirs)) and every block in theirs { @disk.marks.has(block) }
+  }
+}
+
+// A mark is only cleared by storing the source's block, or by hearing that the target has.
+spec fn Server.keeps_marks(self, was: Server, input: Input) -> Bool {
+  every block in was.disk.marks {
+    @disk.marks.has(block) or input == :from_peer(:block_stored(block)) or @has_copied(input, block)
+  }
+}
+
+spec fn Server.has_copied(self, input: Input, block: Block) -> Bool {
+  input is :from_peer(:block(sent, content))
+    and sent == block
+    and @disk.blocks.get(block) == content
+}
+
+// It only says that it has stored what is on its disk. A copy is finished later in the turn.
+spec fn Server.answers_truly(self, out: Outbox, input: Input) -> Bool {
+  every message in out.to_peer {
+    match message {
+      :block_stored(block) => @has_copied(input, block)
+      :write_stored(write) => @disk.blocks.get(write.block) == :written(write)
+      else => message is not :finish(_)
+    }
+  }
+}
+
+// A write in flight is covered by a mark or the journal, and isn't acknowledged, until the peer
+// says that it has stored it.
+spec fn Server.covers_writes(self, out: Outbox, was: Server, input: Input) -> Bool {
+  was.in_flight.writes.all(each => {
+    @disk.is_covered(each.write.block) or input == :from_peer(:write_stored(each.write))
+  })
+    and every decision in out.decisions {
+      if decision is :acknowledged(write, _) { input == :from_peer(:write_stored(write)) }
+    }
+}
+
+// Outside a copy, a foreign disk keeps its blocks, and only an operator takes away its history.
+spec fn Server.spares_a_foreign_disk(self, was: Server, input: Input) -> Bool {
+  if was.disk.is_foreign() and was.link is :apart | :comparing | :stopped(_) {
+    @disk.blocks == was.disk.blocks and (@disk.history == was.disk.history or input is :discard)
+  }
+}
