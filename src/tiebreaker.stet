@@ -31,7 +31,7 @@ pub Tiebreaker is Json
 
 pub fn Tiebreaker.new() -> Tiebreaker { Tiebreaker {} }
 
-fn Tiebreaker.status(self, side: Side) -> Status? {
+pub fn Tiebreaker.status(self, side: Side) -> Status? {
   if side is :a { @a } else { @b }
 }
 
@@ -88,6 +88,14 @@ pub fn Tiebreaker.hear(edit self, side: Side, status: Status) -> List<Ruling> {
 
   // It only votes once it has heard from both servers.
   claim if @vote != old @vote { @a is not none and @b is not none }
+
+  // A new vote never goes to a server that's known to be behind.
+  claim if @vote != old @vote and @vote is some(cast) {
+    if @status(cast.side.other())?.generation is some(other) { other.number <= cast.number }
+  }
+
+  // It remembers the last report from each server.
+  claim @status(side) == status and @status(side.other()) == (old self).status(side.other())
 
   // The first request gets the vote, if both are in one generation.
   claim if old @vote is none and status.request is :backing and not status.is_alone {
