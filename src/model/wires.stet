@@ -1,0 +1,119 @@
+// How the model sees the packets on the network, for one block.
+import ../messages { Message, PeerMessage }
+import ../network { Network, Packet, Route, are_notices, node_of }
+import ../tiebreaker { Status }
+import ../volume { Block, Side }
+import ./mail { Mail, Note, grouping_is_ignored }
+import ./view { mail_in, note_of, number_of }
+import ./world { Report }
+
+pub spec fn note_in(packet: Packet<Message>, block: Block) -> Note {
+  match packet {
+    :opened => :opened
+    :closed => :closed
+    :message(:peer(message)) => note_of(message, block)
+    :message(_) => :other
+  }
+}
+
+pub spec fn mail_of(packets: [Packet<Message>], block: Block) -> Mail {
+  claim result.is_possible()
+  claim (result.notices == 0) == every packet in packets { packet is :message(_) }
+
+  last = packets.last() else return Mail {}
+  mail_of(packets[..packets.size - 1], block).then(note_in(last, block).mail())
+}
+
+pub spec fn report_of(status: Status) -> Report {
+  Report { number: number_of(status.generation), is_alone: status.is_alone }
+}
+
+pub spec fn reports_in(packets: [Packet<Message>]) -> [Report] {
+  last = packets.last() else return []
+  reports_in(packets[..packets.size - 1])
+    + if last is :message(:status(status)) { [report_of(status)] } else { [] }
+}
+
+pub spec fn backings_in(packets: [Packet<Message>]) -> [Int] {
+  last = packets.last() else return []
+  backings_in(packets[..packets.size - 1])
+    + if last is :message(:ruling(ruling)) and ruling.verdict is :backed {
+      [number_of(ruling.generation)]
+    } else {
+      []
+    }
+}
+
+pub spec fn from_peer(side: Side) -> Route {
+  Route { from: node_of(side.other()), to: node_of(side) }
+}
+
+pub spec fn from_tiebreaker(side: Side) -> Route { Route { from: :t, to: node_of(side) } }
+
+// All that the model sees of the network around one server.
+pub spec data Wires {
+  inbox: Mail,
+  is_connected: Bool,
+  reports: List<Report>,
+  backings: List<Int>,
+  is_flushed: Bool,
+}
+
+pub spec fn wires(network: Network<Message>, side: Side, block: Block) -> Wires {
+  rulings = network.packets(from_tiebreaker(side))
+  Wires {
+    inbox: mail_of(network.packets(from_peer(side)), block),
+    is_connected: network.is_connected(from_peer(side)),
+    reports: reports_in(network.packets(from_tiebreaker(side).reversed())),
+    backings: backings_in(rulings),
+    is_flushed: not network.is_connected(from_tiebreaker(side))
+      or rulings.last() is not some(:message(_)),
+  }
+}
+
+pub proof fn packets_join(first: [Packet<Message>], second: [Packet<Message>], block: Block) {
+  claim mail_of(first + second, block) == mail_of(first, block).then(mail_of(second, block))
+  claim reports_in(first + second) == reports_in(first) + reports_in(second)
+  claim backings_in(first + second) == backings_in(first) + backings_in(second)
+
+  if second.last() is some(last) {
+    rest = second[..second.size - 1]
+    packets_join(first, rest, block)
+    prove (first + second)[..first.size + rest.size] == first + rest
+    grouping_is_ignored(mail_of(first, block), mail_of(rest, block), note_in(last, block).mail())
+  }
+}
+
+pub proof fn notices_say_nothing(packets: [Packet<Message>], block: Block) {
+  claim if are_notices(packets) {
+    mail_of(packets, block) == Mail { notices: packets.size }
+      and reports_in(packets).size == 0
+      and backings_in(packets).size == 0
+  }
+
+  if packets.size > 0 { notices_say_nothing(packets[..packets.size - 1], block) }
+}
+
+pub proof fn breaking_only_loses(
+  now: Network<Message>,
+  was: Network<Message>,
+  route: Route,
+  block: Block,
+) {
+  spec packets = now.packets(route)
+  spec earlier = was.packets(route)
+  spec mail = mail_of(packets, block)
+  claim if now.has_broken(was, route) {
+    mail.is_start_of(mail_of(earlier, block))
+      and reports_in(packets).is_prefix_of(reports_in(earlier))
+      and backings_in(packets).is_prefix_of(backings_in(earlier))
+      and if now.is_connected(route) { mail.notices > 0 and not mail.is_fresh }
+  }
+
+  notices_say_nothing(packets, block)
+  if earlier.is_prefix_of(packets) {
+    prove packets == earlier + packets[earlier.size..]
+    packets_join(earlier, packets[earlier.size..], block)
+    notices_say_nothing(packets[earlier.size..], block)
+  }
+}
