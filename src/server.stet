@@ -155,7 +155,8 @@ pub fn Server.handle(edit self, input: Input, edit out: Outbox) {
 
   // Until it takes part in a copy, a server changes no block of a foreign disk.
   claim if old @disk.is_foreign() and old @link is :apart | :comparing | :stopped(_) {
-    @link.can_mirror() or @disk.blocks == old @disk.blocks
+    (@link.can_mirror() or @disk.blocks == old @disk.blocks)
+      and (@disk.history == old @disk.history or input is :discard)
   }
 
   @react(input, edit out)
@@ -173,17 +174,11 @@ fn Server.react(edit self, input: Input, edit out: Outbox) {
 
   claim @keeps_its_word(out, old self, input)
   claim every block in 0..@disk.geometry.blocks {
-    start = (old self).before(input, block)
-    if fails {
-      start.ends_in(@wreck(out, block))
-        or start.make(@move_from(old self, input, block)).ends_in(@wreck(out, block))
-    }
+    made = (old self).before(input, block).make(@move_from(old self, input, block))
+    if made.may_crash_to(@wreck(out, block)) { made.ends_in(@wreck(out, block)) }
   } by {
-    turn.losing_power_is_safe((old self).before(input, block), @wreck(out, block))
-    turn.losing_power_is_safe(
-      (old self).before(input, block).make(@move_from(old self, input, block)),
-      @wreck(out, block),
-    )
+    made = (old self).before(input, block).make(@move_from(old self, input, block))
+    turn.losing_power_is_safe(made, @wreck(out, block))
   }
 
   match input {

@@ -1,12 +1,23 @@
 // How the model sees a whole cluster.
+part runs
+
 import ../cluster { Cluster }
 import ../decisions { Entry }
-import ../network { node_of }
-import ../server { at_rest }
+import ../messages { Message }
+import ../network { Network, Node, Packet, Route, node_of }
+import ../server { Input, Outbox, at_rest }
 import ../volume { Block, Side }
-import ./view { acknowledged_by }
-import ./wires { report_of, wires }
-import ./world { Line, Site, World }
+import ./machine { Move }
+import ./mail { Mail }
+import ./turn { Turn }
+import ./view { acknowledged_by, mail_in, newest_acknowledged, number_of }
+import ./wires {
+  Wires, from_peer, from_tiebreaker, mail_is_posted, packets_for, packets_join, report_of, wires,
+}
+import ./world {
+  Line, Site, World, crash_is_safe, drift_is_safe, foreign_disks_stay_out, move_is_safe,
+  report_is_safe,
+}
 
 // What a proof follows through a step.
 pub spec data Watch {
@@ -64,7 +75,108 @@ pub spec fn Watch.fits(self, cluster: Cluster) -> Bool {
 }
 
 pub spec fn Watch.finds_sound(self, cluster: Cluster, log: [Entry]) -> Bool {
+  opaque
   @fits(cluster) and @world(cluster, log, :a).is_sound()
+}
+
+// Whether it would be sound if this machine crashed now.
+pub spec fn Watch.finds_crash_sound(self, cluster: Cluster, log: [Entry], node: Node) -> Bool {
+  opaque
+  side = node.side else return @finds_sound(cluster, log)
+  @fits(cluster)
+    and @world(cluster, log, side).crashed(at_rest(cluster.server(side).disk, @block)).is_sound()
+}
+
+// The world just before the server took this input from the network, or was given it.
+pub spec fn Watch.world_before(
+  self,
+  cluster: Cluster,
+  log: [Entry],
+  side: Side,
+  input: Input,
+) -> World {
+  now = @world(cluster, log, side)
+  backing: [Int] = if input is :ruling(ruling) and ruling.verdict is :backed {
+    [number_of(ruling.generation)]
+  } else {
+    []
+  }
+
+  me = Site {
+    machine: if input is :started {
+      at_rest(cluster.server(side).disk, @block)
+    } else {
+      now.me.machine
+    },
+    inbox: input.note(@block).mail().then(now.me.inbox),
+    line: Line { ..now.me.line, backings: backing + now.me.line.backings },
+  }
+
+  World { ..now, me, made: if input is :write(_) { now.made - 1 } else { now.made } }
+}
+
+pub spec fn Watch.finds_ready(
+  self,
+  cluster: Cluster,
+  log: [Entry],
+  side: Side,
+  input: Input,
+) -> Bool {
+  opaque
+  @fits(cluster) and @world_before(cluster, log, side, input).is_sound() and match input {
+    :started => cluster.server(side).is_reset()
+    :discard => @spared != side
+    :write(write) => write.id == cluster.writes_made
+    else => true
+  }
+}
+
+// Whether a cluster that was sound still is. `discarded` is a server that was told to discard.
+pub spec fn stays_sound(
+  now: Cluster,
+  log: [Entry],
+  was: Cluster,
+  earlier: [Entry],
+  discarded: Side?,
+) -> Bool {
+  every watch: Watch {
+    if watch.finds_sound(was, earlier) and (discarded is none or discarded != watch.spared) {
+      watch.finds_sound(now, log)
+    }
+  }
+}
+
+// Whether nothing that was logged since `earlier` is an acknowledgment.
+pub spec fn acknowledges_nothing(log: [Entry], earlier: [Entry]) -> Bool {
+  every block: Block { newest_in(log, block) == newest_in(earlier, block) }
+}
+
+pub spec fn has_same_machines(now: Cluster, was: Cluster) -> Bool {
+  identical(now.a, was.a)
+    and identical(now.b, was.b)
+    and now.tiebreaker == was.tiebreaker
+    and now.writes_made == was.writes_made
+}
+
+// What the outbox adds to a route.
+pub spec fn posted_to(route: Route, side: Side, out: Outbox) -> [Packet<Message>] {
+  if route == from_peer(side.other()) { return packets_for(out.to_peer) }
+  status = out.to_tiebreaker else return []
+  if route == from_tiebreaker(side).reversed() { [:message(:status(status))] } else { [] }
+}
+
+pub spec fn has_posted(
+  now: Network<Message>,
+  was: Network<Message>,
+  side: Side,
+  out: Outbox,
+) -> Bool {
+  now.has_same_cables(was) and every route: Route {
+    identical(
+      now.packets(route),
+      was.packets(route) + if was.can_send(route) { posted_to(route, side, out) } else { [] },
+    )
+  }
 }
 
 pub proof fn sides_agree(watch: Watch, cluster: Cluster, log: [Entry], side: Side) {

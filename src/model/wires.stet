@@ -117,3 +117,48 @@ pub proof fn breaking_only_loses(
     notices_say_nothing(packets[earlier.size..], block)
   }
 }
+
+// Whether `now` could be what a failure or a repair has left of `was`.
+spec fn Wires.has_lost_some_of(self, was: Wires) -> Bool {
+  @reports.is_prefix_of(was.reports)
+    and @backings.is_prefix_of(was.backings)
+    and (@is_flushed or not was.is_flushed)
+    and @inbox.is_start_of(was.inbox)
+}
+
+pub proof fn disturbance_only_loses(now: Network<Message>, was: Network<Message>, block: Block) {
+  require now.is_only_disturbed(was)
+  claim every side: Side {
+    wires(now, side, block).has_lost_some_of(wires(was, side, block))
+  }
+
+  claim (every side: Side {
+    wires(now, side, block).inbox == wires(was, side, block).inbox
+      and now.is_connected(from_peer(side)) == was.is_connected(from_peer(side))
+  })
+    or every side: Side {
+      inbox = wires(now, side, block).inbox
+      if now.is_connected(from_peer(side)) { inbox.notices > 0 and not inbox.is_fresh }
+    }
+
+  breaking_only_loses(now, was, from_peer(:a), block)
+  breaking_only_loses(now, was, from_peer(:b), block)
+  breaking_only_loses(now, was, from_tiebreaker(:a), block)
+  breaking_only_loses(now, was, from_tiebreaker(:b), block)
+  breaking_only_loses(now, was, from_tiebreaker(:a).reversed(), block)
+  breaking_only_loses(now, was, from_tiebreaker(:b).reversed(), block)
+}
+
+pub spec fn packets_for(messages: [PeerMessage]) -> [Packet<Message>] {
+  messages.map(message => Packet<Message>.message(:peer(message)))
+}
+
+pub proof fn mail_is_posted(messages: [PeerMessage], block: Block) {
+  claim mail_of(packets_for(messages), block) == mail_in(messages, block)
+
+  if messages.size > 0 {
+    rest = messages[..messages.size - 1]
+    mail_is_posted(rest, block)
+    prove packets_for(messages)[..rest.size] == packets_for(rest)
+  }
+}

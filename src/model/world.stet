@@ -220,9 +220,46 @@ pub proof fn forgetting_is_safe(world: World) {
   claim world.forgotten().is_sound()
 }
 
+// Time passes, and neither server does anything.
+pub spec fn World.may_drift_to(self, later: World) -> Bool {
+  rewired = @with_wires_of(later)
+  later.block == @block
+    and later.made >= @made
+    and later.acknowledged == @acknowledged
+    and later.me.machine == @me.machine
+    and later.peer.machine == @peer.machine
+    and (rewired == self or @may_break_to(rewired))
+    and @may_rule_on_me(later)
+    and @flipped().may_rule_on_me(later.flipped())
+}
+
+spec fn World.with_wires_of(self, later: World) -> World {
+  World {
+    ..self,
+    me: Site { ..@me, inbox: later.me.inbox },
+    peer: Site { ..@peer, inbox: later.peer.inbox },
+    is_connected: later.is_connected,
+  }
+}
+
+pub proof fn drift_is_safe(world: World, later: World) {
+  require world.is_sound(), world.may_drift_to(later)
+  claim later.is_sound()
+
+  rewired = world.with_wires_of(later)
+  if rewired != world { break_is_safe(world, rewired) }
+  ruling_is_safe(rewired, World { ..later, made: world.made })
+  prove World { ..later, made: world.made }.is_sound()
+}
+
 pub proof fn promising_less_is_safe(world: World, acknowledged: Int) {
   require world.is_sound(), 0 <= acknowledged <= world.acknowledged
   claim World { ..world, acknowledged }.is_sound()
+}
+
+pub proof fn foreign_disks_stay_out(world: World) {
+  require world.is_sound()
+  claim if world.me.machine.is_foreign { world.me.machine.phase is :apart | :comparing | :stopped }
 }
 
 pub proof fn inboxes_are_possible(world: World) {

@@ -71,16 +71,18 @@ pub spec fn Server.before(self, input: Input, block: Block) -> Turn {
   }
 }
 
-// Whether the move is an answer to this input.
-pub spec fn Input.prompts(self, move: Move, machine: Machine, block: Block) -> Bool {
-  note: Note = match self {
+pub spec fn Input.note(self, block: Block) -> Note {
+  match self {
     :peer_opened => :opened
     :peer_closed => :closed
     :from_peer(message) => note_of(message, block)
     else => :other
   }
+}
 
-  machine.allows(move) and move.cause() == note and match move {
+// Whether the move is an answer to this input.
+pub spec fn Input.prompts(self, move: Move, machine: Machine, block: Block) -> Bool {
+  machine.allows(move) and move.cause() == @note(block) and match move {
     :use_backing => self is :ruling(ruling)
       and ruling.verdict is :backed
       and number_of(ruling.generation) == machine.number
@@ -195,7 +197,7 @@ pub spec fn Server.has_followed_the_model(
   has_power: Bool,
 ) -> Bool {
   start = was.before(input, block)
-  (not has_power and start.ends_in(@wreck(out, block))) or any move: Move {
+  (not has_power and start.may_crash_to(@wreck(out, block))) or any move: Move {
     input.prompts(move, start.machine, block)
       and @has_gone_on(start.make(move), out, block, has_power)
   }

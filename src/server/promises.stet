@@ -12,7 +12,9 @@ spec fn Server.keeps_its_word(self, out: Outbox, was: Server, input: Input) -> B
 // A source adds the target's marks to its own before it copies.
 spec fn Server.merges_marks(self, was: Server, input: Input) -> Bool {
   if was.link is not :copying(_) and @link is :copying(_) {
-    input is :from_peer(:ready(theirs)) and every block in theirs { @disk.marks.has(block) }
+    was.link is :source(_)
+      and input is :from_peer(:ready(theirs))
+      and every block in theirs { @disk.marks.has(block) }
   }
 }
 
