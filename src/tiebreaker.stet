@@ -89,10 +89,7 @@ pub fn Tiebreaker.hear(edit self, side: Side, status: Status) -> List<Ruling> {
   // It only votes once it has heard from both servers.
   claim if @vote != old @vote { @a is not none and @b is not none }
 
-  // A new vote never goes to a server that's known to be behind.
-  claim if @vote != old @vote and @vote is some(cast) {
-    if @status(cast.side.other())?.generation is some(other) { other.number <= cast.number }
-  }
+  claim @vote == old @vote or @may_have_voted_since(old self)
 
   // It remembers the last report from each server.
   claim @status(side) == status and @status(side.other()) == (old self).status(side.other())
@@ -118,6 +115,14 @@ pub fn Tiebreaker.hear(edit self, side: Side, status: Status) -> List<Ruling> {
   if @ruling(side) is some(answer) { rulings.push(answer) }
   if @ruling(side.other()) is some(change) and change != earlier { rulings.push(change) }
   rulings
+}
+
+// A new vote is for a later generation, and never goes to a server that's known to be behind.
+pub spec fn Tiebreaker.may_have_voted_since(self, was: Tiebreaker) -> Bool {
+  cast = @vote else return false
+  other = @status(cast.side.other()) else return false
+  (was.vote?.number else -1) < cast.number
+    and if other.generation is some(theirs) { theirs.number <= cast.number }
 }
 
 fn Tiebreaker.offer_vote(edit self, side: Side) {

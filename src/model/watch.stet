@@ -1,22 +1,24 @@
 // How the model sees a whole cluster.
-part runs
+part failures, deliveries, runs
 
 import ../cluster { Cluster }
 import ../decisions { Entry }
 import ../messages { Message }
-import ../network { Network, Node, Packet, Route, node_of }
-import ../server { Input, Outbox, at_rest }
+import ../network { Network, Node, Packet, Route, down_is_silent, node_of }
+import ../server { Input, Outbox, at_rest, flight_is_covered }
+import ../tiebreaker { Ruling, Tiebreaker }
 import ../volume { Block, Side }
 import ./machine { Move }
 import ./mail { Mail }
 import ./turn { Turn }
 import ./view { acknowledged_by, mail_in, newest_acknowledged, number_of }
 import ./wires {
-  Wires, from_peer, from_tiebreaker, mail_is_posted, packets_for, packets_join, report_of, wires,
+  Wires, disturbance_only_loses, notices_say_nothing, reports_in, from_peer, from_tiebreaker,
+  mail_is_posted, packets_for, packets_join, report_of, wires,
 }
 import ./world {
-  Line, Site, World, crash_is_safe, drift_is_safe, foreign_disks_stay_out, move_is_safe,
-  report_is_safe,
+  Line, Report, Site, World, crash_is_safe, drift_is_safe, foreign_disks_stay_out,
+  forgetting_is_safe, move_is_safe, report_is_safe, swap_is_safe,
 }
 
 // What a proof follows through a step.
@@ -35,6 +37,10 @@ pub spec fn newest_in(log: [Entry], block: Block) -> Int {
   max(newest_in(log[..log.size - 1], block), acknowledged_by(last.decision, block))
 }
 
+spec fn known_of(tiebreaker: Tiebreaker, side: Side) -> Report? {
+  if tiebreaker.status(side) is some(status) { report_of(status) } else { none }
+}
+
 spec fn site_of(cluster: Cluster, side: Side, block: Block) -> Site {
   (server, near) = (cluster.server(side), wires(cluster.network, side, block))
   is_running = cluster.network.is_running(node_of(side))
@@ -43,7 +49,7 @@ spec fn site_of(cluster: Cluster, side: Side, block: Block) -> Site {
     inbox: near.inbox,
     line: Line {
       reports: near.reports,
-      known: if cluster.tiebreaker.status(side) is some(status) { report_of(status) } else { none },
+      known: known_of(cluster.tiebreaker, side),
       has_vote: cluster.tiebreaker.vote?.side == side,
       backings: near.backings,
       is_flushed: near.is_flushed,
@@ -97,7 +103,7 @@ pub spec fn Watch.world_before(
 ) -> World {
   now = @world(cluster, log, side)
   backing: [Int] = if input is :ruling(ruling) and ruling.verdict is :backed {
-    [number_of(ruling.generation)]
+    [ruling.generation.number]
   } else {
     []
   }

@@ -25,7 +25,7 @@ pub spec fn mail_of(packets: [Packet<Message>], block: Block) -> Mail {
 }
 
 pub spec fn report_of(status: Status) -> Report {
-  Report { number: number_of(status.generation), is_alone: status.is_alone }
+  Report { number: status.generation?.number else -1, is_alone: status.is_alone }
 }
 
 pub spec fn reports_in(packets: [Packet<Message>]) -> [Report] {
@@ -38,7 +38,7 @@ pub spec fn backings_in(packets: [Packet<Message>]) -> [Int] {
   last = packets.last() else return []
   backings_in(packets[..packets.size - 1])
     + if last is :message(:ruling(ruling)) and ruling.verdict is :backed {
-      [number_of(ruling.generation)]
+      [ruling.generation.number]
     } else {
       []
     }

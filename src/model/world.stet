@@ -80,9 +80,9 @@ pub spec fn World.crashed(self, wreck: Machine) -> World {
   World { ..self, me: Site { machine: wreck, inbox: Mail {}, line }, is_connected: false }
 }
 
-// What `me` sent is lost with its disk.
-pub spec fn World.swapped(self) -> World {
-  stranger = Machine {
+// A server that's down, with a disk from another volume.
+pub spec fn stranger() -> Machine {
+  Machine {
     number: -1,
     is_foreign: true,
     is_alone: false,
@@ -90,8 +90,11 @@ pub spec fn World.swapped(self) -> World {
     content: :foreign,
     is_marked: false,
   }
+}
 
-  World { ..@crashed(stranger), peer: Site { ..@peer, inbox: Mail {} } }
+// What `me` sent is lost with its disk.
+pub spec fn World.swapped(self) -> World {
+  World { ..@crashed(stranger()), peer: Site { ..@peer, inbox: Mail {} } }
 }
 
 pub spec fn World.allows_swap(self) -> Bool {
@@ -105,6 +108,11 @@ pub spec fn World.reported(self) -> World {
     ..self,
     me: Site { ..@me, line: Line { ..@me.line, reports: @me.line.reports + [report] } },
   }
+}
+
+// The world before the tiebreaker took these from the network.
+pub spec fn World.with_reports(self, first: [Report]) -> World {
+  World { ..self, me: Site { ..@me, line: Line { ..@me.line, reports: first + @me.line.reports } } }
 }
 
 pub spec fn World.allows_report(self) -> Bool {

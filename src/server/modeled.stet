@@ -85,7 +85,7 @@ pub spec fn Input.prompts(self, move: Move, machine: Machine, block: Block) -> B
   machine.allows(move) and move.cause() == @note(block) and match move {
     :use_backing => self is :ruling(ruling)
       and ruling.verdict is :backed
-      and number_of(ruling.generation) == machine.number
+      and ruling.generation.number == machine.number
     :accept(write) => self == :write(write) and write.block == block
     :discard => self is :discard
     else => true
