@@ -2,10 +2,12 @@
 import json { Json }
 import ./decisions { Decision, Entry, Mishap }
 import ./disk { Disk, PowerCut }
-import ./messages { Message }
+import ./messages { Message, PeerMessage }
+import ./model/view { newest_acknowledged }
+import ./model/watch { Watch, acknowledges_nothing, has_posted, newest_in, stays_sound }
 import ./network { Network, Node, Packet, Route, node_of, routes }
 import ./server { Input, Outbox, Server }
-import ./tiebreaker { Tiebreaker }
+import ./tiebreaker { Ruling, Status, Tiebreaker }
 import ./volume { Block, Count, Geometry, Side, Write }
 
 pub type Step =
@@ -55,14 +57,34 @@ pub fn Cluster.server(self, side: Side) -> edit Server {
 
 // Takes the step, lets the network settle unless it's held, and returns what was decided.
 pub fn Cluster.play(edit self, step: Step) -> List<Entry> {
+  claim stays_sound(self, result, old self, [], step.discarded())
+
   var log = List<Entry>()
+  @begin(step, edit log)
+  @settle(edit log)
+  log
+}
+
+pub spec fn Step.discarded(self) -> Side? {
+  if self is :discard(side) { side } else { none }
+}
+
+fn Cluster.begin(edit self, step: Step, edit log: List<Entry>) {
+  claim stays_sound(self, log, old self, old log, step.discarded()) by {
+    if step is :cut(_) | :heal(_) | :time_out(_) { watch.disturbance_is_sound(self, old self, log) }
+    if step is :crash(node) { watch.any_machine_may_crash(old self, old log, node) }
+    if step is :promote(side) { watch.orders_are_expected(old self, old log, side, :promote) }
+    if step is :demote(side) { watch.orders_are_expected(old self, old log, side, :demote) }
+    if step is :discard(side) { watch.orders_are_expected(old self, old log, side, :discard) }
+    if step is :crash_after(_, _) | :hold | :release {
+      watch.settings_are_ignored(self, old self, log)
+    }
+  }
+
   match step {
     :promote(side) => @order(side, :promote, edit log)
     :demote(side) => @order(side, :demote, edit log)
-    :write(side, block, value) => {
-      @writes_made += 1
-      @order(side, :write(Write { id: @writes_made, block, value }), edit log)
-    }
+    :write(side, block, value) => @write(side, block, value, edit log)
     :crash(node) => if @check_running(node, edit log) { @crash(node, :crashed, edit log) }
     :crash_after(side, updates) => @server(side).fail_power_after(updates)
     :restart(node) => @restart(node, edit log)
@@ -75,15 +97,20 @@ pub fn Cluster.play(edit self, step: Step) -> List<Entry> {
     :release => @is_held = false
     :deliver(route, packets) => @deliver_some(route, packets, edit log)
   }
+}
+
+fn Cluster.settle(edit self, edit log: List<Entry>) {
+  claim stays_sound(self, log, old self, old log, none)
 
   while not @is_held and not @network.is_quiet() {
     for route in routes { _ = @deliver(route, edit log) }
   }
-
-  log
 }
 
 fn ignore(node: Node, mishap: Mishap, edit log: List<Entry>) {
+  claim acknowledges_nothing(log, old log)
+  claim every cluster: Cluster { stays_sound(cluster, log, cluster, old log, none) }
+
   log.push(Entry { node, decision: :ignored(mishap) })
 }
 
@@ -92,27 +119,52 @@ fn Cluster.check_running(self, node: Node, edit log: List<Entry>) -> Bool {
   @network.is_running(node)
 }
 
+fn Cluster.write(edit self, side: Side, block: Block, value: Text, edit log: List<Entry>) {
+  claim stays_sound(self, log, old self, old log, none)
+
+  @writes_made += 1
+  write = Write { id: @writes_made, block, value }
+  proof watch.write_is_expected(self, old self, log, side, write)
+  @order(side, :write(write), edit log)
+}
+
 fn Cluster.order(edit self, side: Side, input: Input, edit log: List<Entry>) {
+  claim every each: Watch {
+    if each.finds_sound(old self, old log) and each.finds_ready(old self, old log, side, input) {
+      each.finds_sound(self, log)
+    }
+  }
+
   if @check_running(node_of(side), edit log) { @run(side, input, edit log) }
 }
 
 fn Cluster.crash(edit self, node: Node, take decision: Decision, edit log: List<Entry>) {
+  proved require decision is :crashed | :lost_power
+  claim every each: Watch {
+    if each.finds_crash_sound(old self, old log, node) { each.finds_sound(self, log) }
+  }
+
   log.push(Entry { node, decision })
   @network.stop(node)
   side = node.side else {
     @tiebreaker = Tiebreaker.new()
+    proof watch.tiebreaker_crash_is_sound(self, log, old self, old log)
     return
   }
 
   var out = Outbox {}
   @server(side).crash(edit out)
-  @post(side, out, edit log)
+  record(node, out.decisions, edit log)
+  proof watch.server_crash_is_sound(self, log, old self, old log, side)
 }
 
 fn Cluster.restart(edit self, node: Node, edit log: List<Entry>) {
+  claim stays_sound(self, log, old self, old log, none)
+
   if @network.is_running(node) { return ignore(node, :running, edit log) }
   log.push(Entry { node, decision: :restarted })
   @network.start(node)
+  proof watch.restart_is_sound(self, log, old self, old log, node)
   if node.side is some(side) { @run(side, :started, edit log) }
 }
 
@@ -126,6 +178,8 @@ pub fn Cluster.is_current(self, side: Side) -> Bool {
 
 // No rules could survive the loss of the only current disk, so that failure isn't simulated.
 fn Cluster.swap(edit self, side: Side, edit log: List<Entry>) {
+  claim stays_sound(self, log, old self, old log, none)
+
   node = node_of(side)
   if @network.is_running(node) { return ignore(node, :not_down, edit log) }
   if not @is_current(side.other()) { return ignore(node, :only_copy, edit log) }
@@ -133,9 +187,12 @@ fn Cluster.swap(edit self, side: Side, edit log: List<Entry>) {
   @network.lose_sent(node)
   disk = Disk.foreign(@a.disk.geometry)
   @server(side) = Server.new(side, disk)
+  proof watch.swap_is_sound(self, log, old self, old log, side)
 }
 
 fn Cluster.deliver_some(edit self, route: Route, packets: Count, edit log: List<Entry>) {
+  claim stays_sound(self, log, old self, old log, none)
+
   for _ in 0..packets {
     if not @deliver(route, edit log) { return ignore(route.to, :no_packet, edit log) }
   }
@@ -143,10 +200,20 @@ fn Cluster.deliver_some(edit self, route: Route, packets: Count, edit log: List<
 
 // Returns false if there was nothing to deliver.
 fn Cluster.deliver(edit self, route: Route, edit log: List<Entry>) -> Bool {
+  claim stays_sound(self, log, old self, old log, none)
+
   packet = @network.receive(route) else return false
   match (route.from.side, route.to.side) {
-    (some(side), none) => @run_tiebreaker(side, packet, edit log)
-    (_, some(side)) => @run(side, input_for(route.from, packet), edit log)
+    (some(side), none) => {
+      proof watch.report_arrives(self, old self, log, side, packet)
+      @run_tiebreaker(side, packet, edit log)
+    }
+    (_, some(side)) => {
+      spec arrived = packet
+      input = input_for(route.from, packet)
+      proof watch.delivery_is_sound(self, old self, log, route, arrived, side, input)
+      @run(side, input, edit log)
+    }
     (none, none) => panic("a route joins two different machines")
   }
 
@@ -154,6 +221,8 @@ fn Cluster.deliver(edit self, route: Route, edit log: List<Entry>) -> Bool {
 }
 
 fn input_for(sender: Node, take packet: Packet<Message>) -> Input {
+  claim watch.is_input_for(result, sender, packet)
+
   match take packet {
     :opened => if sender is :t { :tiebreaker_opened } else { :peer_opened }
     :closed => if sender is :t { :tiebreaker_closed } else { :peer_closed }
@@ -165,32 +234,79 @@ fn input_for(sender: Node, take packet: Packet<Message>) -> Input {
 }
 
 fn Cluster.run_tiebreaker(edit self, sender: Side, packet: Packet<Message>, edit log: List<Entry>) {
+  claim every each: Watch {
+    if each.finds_tiebreaker_ready(old self, old log, sender, packet) {
+      each.finds_sound(self, log)
+    }
+  }
+
+  var rulings = List<Ruling>()
   match packet {
     :opened => {}
     :closed => @tiebreaker.lose(sender)
-    :message(:status(status)) => for ruling in @tiebreaker.hear(sender, status) {
-      log.push(Entry { node: :t, decision: :ruled(ruling) })
-      @network.send(Route { from: :t, to: node_of(ruling.side) }, :ruling(ruling))
-    }
+    :message(:status(status)) => rulings = @tiebreaker.hear(sender, status)
     :message(_) => panic("the tiebreaker is only sent a status")
   }
+
+  proof watch.hearing_is_sound(self, old self, log, sender, packet)
+  for ruling in rulings { @send_ruling(ruling, edit log) }
+}
+
+fn Cluster.send_ruling(edit self, ruling: Ruling, edit log: List<Entry>) {
+  proved require @tiebreaker.ruling(ruling.side) == ruling
+  claim stays_sound(self, log, old self, old log, none) by {
+    watch.ruling_is_sound(self, log, old self, old log, ruling)
+  }
+
+  log.push(Entry { node: :t, decision: :ruled(ruling) })
+  @network.send(Route { from: :t, to: node_of(ruling.side) }, :ruling(ruling))
 }
 
 // If the power fails, what the server sent before that is still on its way.
 fn Cluster.run(edit self, side: Side, input: Input, edit log: List<Entry>) {
+  proved require @network.is_running(node_of(side))
+  claim every each: Watch {
+    if each.finds_ready(old self, old log, side, input) { each.finds_sound(self, log) }
+  }
+
   var out = Outbox {}, has_power = true
   @server(side).handle(input, edit out) catch PowerCut(_) { has_power = false }
-  @post(side, out, edit log)
+  spec sent = out
+  record(node_of(side), take out.decisions, edit log)
+  post(side, take out.to_peer, out.to_tiebreaker, edit @network)
+  proof watch.runs_are_sound(self, log, old self, old log, side, input, sent, has_power)
   if not has_power { @crash(node_of(side), :lost_power, edit log) }
 }
 
-fn Cluster.post(edit self, side: Side, take out: Outbox, edit log: List<Entry>) {
-  node = node_of(side)
-  Outbox { to_peer, to_tiebreaker, decisions } = take out
-  for decision in take decisions { log.push(Entry { node, decision }) }
-  for message in take to_peer {
-    @network.send(Route { from: node, to: node_of(side.other()) }, :peer(message))
+fn record(node: Node, take decisions: List<Decision>, edit log: List<Entry>) {
+  claim every block: Block {
+    newest_in(log, block) == max(newest_in(old log, block), newest_acknowledged(decisions, block))
   }
 
-  if to_tiebreaker is some(status) { @network.send(Route { from: node, to: :t }, :status(status)) }
+  for at, decision in take decisions {
+    invariant every block: Block {
+      newest_in(log, block)
+        == max(newest_in(old log, block), newest_acknowledged((old decisions)[..at], block))
+    }
+
+    log.push(Entry { node, decision })
+  }
+}
+
+fn post(
+  side: Side,
+  take to_peer: List<PeerMessage>,
+  status: Status?,
+  edit network: Network<Message>,
+) {
+  claim has_posted(network, old network, side, Outbox { to_peer, to_tiebreaker: status })
+
+  node = node_of(side)
+  for at, message in take to_peer {
+    invariant has_posted(network, old network, side, Outbox { to_peer: (old to_peer)[..at] })
+
+    network.send(Route { from: node, to: node_of(side.other()) }, :peer(message))
+  }
+
+  if status is some(report) { network.send(Route { from: node, to: :t }, :status(report)) }
 }

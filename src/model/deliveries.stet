@@ -145,3 +145,32 @@ pub proof fn ruling_is_sound(
     drift_is_safe(watch.world(was, earlier, :a), watch.world(now, log, :a))
   }
 }
+
+pub proof fn orders_are_expected(cluster: Cluster, log: [Entry], side: Side, input: Input) {
+  require input is :promote | :demote | :discard
+  claim every watch: Watch {
+    if watch.finds_sound(cluster, log) and (input is not :discard or watch.spared != side) {
+      watch.finds_ready(cluster, log, side, input)
+    }
+  } by {
+    sides_agree(watch, cluster, log, side)
+    prove watch.world_before(cluster, log, side, input) == watch.world(cluster, log, side)
+  }
+}
+
+pub proof fn write_is_expected(now: Cluster, was: Cluster, log: [Entry], side: Side, write: Write) {
+  require identical(now.a, was.a),
+    identical(now.b, was.b),
+    identical(now.network, was.network),
+    now.tiebreaker == was.tiebreaker
+  require write.id == now.writes_made, now.writes_made == was.writes_made + 1
+  claim every watch: Watch {
+    if watch.finds_sound(was, log) {
+      watch.finds_sound(now, log) and watch.finds_ready(now, log, side, :write(write))
+    }
+  } by {
+    sides_agree(watch, was, log, side)
+    prove watch.world_before(now, log, side, :write(write)) == watch.world(was, log, side)
+    drift_is_safe(watch.world(was, log, :a), watch.world(now, log, :a))
+  }
+}

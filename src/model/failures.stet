@@ -123,16 +123,26 @@ pub proof fn restart_is_sound(
   log: [Entry],
   was: Cluster,
   earlier: [Entry],
-  side: Side,
+  node: Node,
 ) {
-  require has_only_changed(now, was, node_of(side)), acknowledges_nothing(log, earlier)
-  require identical(now.server(side), was.server(side)), not was.network.is_running(node_of(side))
+  require has_only_changed(now, was, node), has_same_machines(now, was)
+  require acknowledges_nothing(log, earlier), not was.network.is_running(node)
   claim every watch: Watch {
-    if watch.finds_sound(was, earlier) { watch.finds_ready(now, log, side, :started) }
+    if watch.finds_sound(was, earlier) {
+      if node.side is some(side) {
+        watch.finds_ready(now, log, side, :started)
+      } else {
+        watch.finds_sound(now, log)
+      }
+    }
   } by {
-    sides_agree(watch, was, earlier, side)
     disturbance_only_loses(now.network, was.network, watch.block)
-    drift_is_safe(watch.world(was, earlier, side), watch.world_before(now, log, side, :started))
+    if node.side is some(side) {
+      sides_agree(watch, was, earlier, side)
+      drift_is_safe(watch.world(was, earlier, side), watch.world_before(now, log, side, :started))
+    } else {
+      drift_is_safe(watch.world(was, earlier, :a), watch.world(now, log, :a))
+    }
   }
 }
 
@@ -156,4 +166,13 @@ pub proof fn swap_is_sound(now: Cluster, log: [Entry], was: Cluster, earlier: [E
     going_down_is_sound(watch, now, log, was, earlier, side, Mail {})
     sides_agree(watch, now, log, side)
   }
+}
+
+// The model doesn't see whether the network is held, or when the power will fail.
+pub proof fn settings_are_ignored(now: Cluster, was: Cluster, log: [Entry]) {
+  require identical(now.network, was.network),
+    now.tiebreaker == was.tiebreaker,
+    now.writes_made == was.writes_made
+  require every side: Side { now.server(side).looks_like(was.server(side)) }
+  claim stays_sound(now, log, was, log, none)
 }

@@ -94,7 +94,36 @@ pub spec fn has_run(
     }
 }
 
-pub proof fn run_is_sound(
+pub proof fn runs_are_sound(
+  now: Cluster,
+  log: [Entry],
+  was: Cluster,
+  earlier: [Entry],
+  side: Side,
+  input: Input,
+  out: Outbox,
+  has_power: Bool,
+) {
+  require was.network.is_running(node_of(side)), has_run(now, was, side, input, out, has_power)
+  require every block: Block {
+    newest_in(log, block)
+      == max(newest_in(earlier, block), newest_acknowledged(out.decisions, block))
+  }
+
+  claim every watch: Watch {
+    if watch.finds_ready(was, earlier, side, input) {
+      if has_power {
+        watch.finds_sound(now, log)
+      } else {
+        watch.finds_crash_sound(now, log, node_of(side))
+      }
+    }
+  } by {
+    run_is_sound(watch, now, log, was, earlier, side, input, out, has_power)
+  }
+}
+
+proof fn run_is_sound(
   watch: Watch,
   now: Cluster,
   log: [Entry],

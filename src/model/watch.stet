@@ -7,7 +7,7 @@ import ../messages { Message }
 import ../network { Network, Node, Packet, Route, down_is_silent, node_of }
 import ../server { Input, Outbox, at_rest, flight_is_covered }
 import ../tiebreaker { Ruling, Tiebreaker }
-import ../volume { Block, Side }
+import ../volume { Block, Side, Write }
 import ./machine { Move }
 import ./mail { Mail }
 import ./turn { Turn }

@@ -46,6 +46,16 @@ pub spec fn Server.is_reset(self) -> Bool {
     and @waiting.is_empty()
 }
 
+pub spec fn Server.looks_like(self, other: Server) -> Bool {
+  @is_reset() == other.is_reset()
+    and @disk.geometry == other.disk.geometry
+    and @disk.history == other.disk.history
+    and every block: Block {
+      @machine(block) == other.machine(block)
+        and at_rest(@disk, block) == at_rest(other.disk, block)
+    }
+}
+
 pub spec fn Server.turn(self, out: Outbox, block: Block) -> Turn {
   Turn {
     machine: @machine(block),
