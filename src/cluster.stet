@@ -46,8 +46,14 @@ fn Cluster.with_disks(take a: Disk, take b: Disk) -> Cluster {
 
 // A new volume, whose servers have met and are both secondaries.
 pub fn Cluster.new(geometry: Geometry) -> Cluster {
+  claim watch.is_sound(result, [])
+
   var cluster = Cluster.with_disks(Disk.new(geometry), Disk.new(geometry))
-  _ = cluster.play(:release)
+  spec unmet = cluster
+  proof watch.a_new_cluster_is_sound(unmet)
+  _log = cluster.play(:release)
+  proof watch.a_step_is_sound(cluster, _log, unmet, [], none)
+  proof watch.the_past_may_be_dropped(cluster, _log)
   cluster
 }
 

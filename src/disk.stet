@@ -152,6 +152,8 @@ pub fn Disk.begin_alone(edit self, author: Side) {
 // so older generations are dropped.
 pub fn Disk.begin_shared(edit self, author: Side, peer_generation: Generation?) {
   next = @next_generation(author)
+
+  // allow(slow-guard): a history has only a few generations
   if peer_generation is some(oldest) { @history.retain(past => past.number >= oldest.number) }
   @history.push(next)
   @is_alone = false

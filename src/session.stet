@@ -1,16 +1,22 @@
 // One run of the command: a cluster, its audit, and the transcript of what happens to it.
 import ./audit { Audit, Breach }
 import ./cluster { Cluster, Step }
+import ./decisions { Entry }
+import ./model/watch
 import ./report
 import ./script { Command }
-import ./volume { Geometry }
+import ./volume { Geometry, Side }
 
 pub type Session {
   pub readonly cluster: Cluster,
   audit: Audit = Audit.new(),
   // The first rule that the audit saw broken, which would be a bug in this program.
   pub readonly breach: Breach? = none,
+  // Everything that has been decided in the run.
+  past: ProofOnly<List<Entry>> = proof_only([]),
 }
+  // So every run keeps the rules in rules.stet.
+  claim watch.is_sound(@cluster, @past)
 
 pub fn Session.new(geometry: Geometry) -> Session { Session { cluster: Cluster.new(geometry) } }
 
@@ -23,8 +29,20 @@ pub fn Session.run(edit self, command: Command) -> Text {
 }
 
 fn Session.play(edit self, step: Step) -> Text {
+  claim last Cluster.play returned decided and @past == old @past + decided
+
+  // A foreign disk stays foreign until an operator discards it.
+  claim every side: Side {
+    if (old @cluster).server(side).disk.is_foreign() and step != :discard(side) {
+      @cluster.server(side).disk.is_foreign()
+    }
+  }
+
   if step is :discard(_) | :swap(_) { @inspect() }  // It's the last chance to read a foreign disk.
   log = @cluster.play(step)
+  proof watch.a_step_is_sound(@cluster, log, old @cluster, @past, step.discarded())
+  @past = proof_only(@past + log)
+
   var text = ""
   for entry in log {
     text.add("  {entry}\n")

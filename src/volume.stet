@@ -29,7 +29,8 @@ pub fn Geometry.blocks_in(self, region: Region) -> List<Block> {
 }
 
 // Writes are numbered from 1, in the order that clients make them.
-pub data Write { id: Size, block: Block, value: Text }
+pub type WriteNumber = Size where it >= 1
+pub data Write { id: WriteNumber, block: Block, value: Text }
 
 pub Write is Json
 

@@ -151,7 +151,7 @@ proof fn run_is_sound(
   end = if has_power { server.turn(out, block) } else { server.wreck(out, block) }
   unreported = outcome(end, watch.world(was, earlier, side), has_power)
   turn_is_sound(watch, was, earlier, side, input, now, out, has_power)
-  foreign_disks_stay_out(watch.world_before(was, earlier, side, input))
+  soundness_keeps_the_rules(watch.world_before(was, earlier, side, input))
   prove watch.fits(now)
 
   posting_is_felt(now.network, was.network, side, out, block)

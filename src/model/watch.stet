@@ -1,5 +1,5 @@
 // How the model sees a whole cluster.
-part failures, deliveries, runs
+part failures, deliveries, runs, sessions
 
 import ../cluster { Cluster }
 import ../decisions { Entry }
@@ -13,11 +13,11 @@ import ./mail { Mail }
 import ./turn { Turn }
 import ./view { acknowledged_by, mail_in, newest_acknowledged, number_of }
 import ./wires {
-  Wires, disturbance_only_loses, notices_say_nothing, reports_in, from_peer, from_tiebreaker,
-  mail_is_posted, packets_for, packets_join, report_of, wires,
+  Wires, disturbance_only_loses, backings_in, mail_of, notices_say_nothing, reports_in, from_peer,
+  from_tiebreaker, mail_is_posted, packets_for, packets_join, report_of, wires,
 }
 import ./world {
-  Line, Report, Site, World, crash_is_safe, drift_is_safe, foreign_disks_stay_out,
+  Line, Report, Site, World, crash_is_safe, drift_is_safe, soundness_keeps_the_rules,
   forgetting_is_safe, move_is_safe, report_is_safe, swap_is_safe,
 }
 

@@ -265,34 +265,48 @@ pub proof fn promising_less_is_safe(world: World, acknowledged: Int) {
   claim World { ..world, acknowledged }.is_sound()
 }
 
-pub proof fn foreign_disks_stay_out(world: World) {
-  require world.is_sound()
-  claim if world.me.machine.is_foreign { world.me.machine.phase is :apart | :comparing | :stopped }
-}
-
 pub proof fn inboxes_are_possible(world: World) {
   require world.is_sound()
   claim world.me.inbox.is_possible() and world.peer.inbox.is_possible()
 }
 
+// A server that has just started, with one half of a new volume.
+pub spec fn newcomer() -> Machine {
+  Machine { ..stranger(), number: 0, is_foreign: false, content: :empty }
+}
+
+spec fn World.is_new_for_me(self) -> Bool {
+  notices = @me.inbox.notices
+  @me == Site { machine: newcomer(), inbox: Mail { notices }, line: Line {} }
+    and notices >= (if @is_connected { 1 } else { 0 })
+}
+
+pub proof fn the_start_is_safe(world: World) {
+  require world.is_new_for_me(), world.flipped().is_new_for_me()
+  require world.vote == -1, world.made == 0, world.acknowledged == 0
+  claim world.is_sound()
+}
+
+// What src/rules.stet needs of a sound world.
+pub spec fn World.keeps_the_rules(self) -> Bool {
+  (me, peer) = (@me.machine, @peer.machine)
+  is_noted = me.is_marked or peer.is_marked or me.in_flight.size > 0 or peer.in_flight.size > 0
+  (me.number >= 0 or peer.number >= 0)
+    and if me.number >= peer.number { @rank(me.content) >= @acknowledged }
+    and if me.is_alone { me.number > peer.number }
+    and if me.phase is :copying or peer.phase is :target { me.number >= peer.number }
+    and if me.content != peer.content { is_noted or me.is_foreign or peer.is_foreign }
+    and if @is_live() and me.phase is :in_sync {
+      not me.is_marked and (me.role is not :primary or peer.role is not :primary)
+    }
+    and if me.is_foreign {
+      me.content is :foreign
+        and me.role is :secondary
+        and me.phase is :apart | :comparing | :stopped
+    }
+}
+
 pub proof fn soundness_keeps_the_rules(world: World) {
   require world.is_sound()
-  claim not (world.me.machine.is_alone and world.peer.machine.is_alone)
-  claim if world.me.machine.is_foreign { world.me.machine.content is :foreign }
-  claim world.me.machine.number >= 0 or world.peer.machine.number >= 0
-  claim if world.me.machine.number >= world.peer.machine.number {
-    world.rank(world.me.machine.content) >= world.acknowledged
-  }
-
-  claim if world.me.machine.content != world.peer.machine.content {
-    [world.me.machine, world.peer.machine].any(machine => {
-      machine.is_marked or machine.in_flight.size > 0 or machine.is_foreign
-    })
-  }
-
-  claim if world.is_live() and world.me.machine.phase is :in_sync {
-    not world.me.machine.is_marked
-      and not world.peer.machine.is_marked
-      and not world.peer.machine.is_foreign
-  }
+  claim world.keeps_the_rules()
 }

@@ -1,0 +1,105 @@
+// The rules about the three machines together, as they're proved of every run. A Session's cluster
+// is always sound, and a sound cluster keeps each rule below. src/model has the proof.
+import ./cluster { Cluster }
+import ./decisions { Entry }
+import ./model/watch { has_faultless_link, is_sound, read_off }
+import ./volume { Block, Side, Write }
+
+// Whether this disk holds the volume, in a generation that the other disk hasn't gone past. Only
+// such a disk is copied from, or carried on with alone.
+pub spec fn is_newest(cluster: Cluster, side: Side) -> Bool {
+  own = cluster.server(side).disk.generation() else return false
+  other = cluster.server(side.other()).disk.generation() else return true
+  own.number >= other.number
+}
+
+// Whether the write's block holds that write, or one that a client made after it.
+spec fn holds(cluster: Cluster, side: Side, write: Write) -> Bool {
+  cluster.server(side).disk.blocks.get(write.block) is some(:written(found))
+    and found.block == write.block
+    and found.id >= write.id
+}
+
+// `past` is everything that has been decided in the run.
+pub proof fn no_acknowledged_write_is_lost(
+  cluster: Cluster,
+  past: [Entry],
+  write: Write,
+  side: Side,
+) {
+  require is_sound(cluster, past), write.block < cluster.a.disk.blocks.size
+  require any entry in past { entry.decision is :acknowledged(done, _) and done == write }
+  claim is_newest(cluster, :a) or is_newest(cluster, :b)
+  claim if is_newest(cluster, side) { holds(cluster, side, write) }
+
+  read_off(cluster, past, side, write.block)
+}
+
+pub proof fn only_the_newest_disk_is_used(cluster: Cluster, past: [Entry], side: Side) {
+  spec server = cluster.server(side)
+
+  require is_sound(cluster, past)
+
+  claim if server.disk.is_alone {
+    is_newest(cluster, side) and not is_newest(cluster, side.other())
+  }
+
+  claim if server.link is :copying(_) { is_newest(cluster, side) }
+  claim if server.link is :target { is_newest(cluster, side.other()) }
+
+  read_off(cluster, past, side, 0)
+}
+
+pub proof fn the_servers_are_never_both_alone(cluster: Cluster, past: [Entry]) {
+  require is_sound(cluster, past)
+  claim not (cluster.a.disk.is_alone and cluster.b.disk.is_alone)
+
+  read_off(cluster, past, :a, 0)
+}
+
+// Both have finished a resynchronization, and its connection hasn't broken.
+spec fn is_in_sync(cluster: Cluster) -> Bool {
+  cluster.a.link is :in_sync and cluster.b.link is :in_sync and has_faultless_link(cluster)
+}
+
+pub proof fn the_disks_match_after_a_copy(cluster: Cluster, past: [Entry], block: Block) {
+  spec flying = cluster.a.in_flight.to_block(block) + cluster.b.in_flight.to_block(block)
+
+  require is_sound(cluster, past), is_in_sync(cluster), block < cluster.a.disk.blocks.size
+
+  claim if flying.size == 0 {
+    cluster.a.disk.blocks.get(block) == cluster.b.disk.blocks.get(block)
+  }
+
+  claim cluster.a.role is not :primary or cluster.b.role is not :primary
+
+  read_off(cluster, past, :a, block)
+}
+
+pub proof fn no_difference_is_hidden(cluster: Cluster, past: [Entry], block: Block) {
+  spec a = cluster.a.disk
+  spec b = cluster.b.disk
+
+  require is_sound(cluster, past), block < a.blocks.size, not a.is_foreign(), not b.is_foreign()
+
+  claim a.blocks.get(block) == b.blocks.get(block) or a.is_covered(block) or b.is_covered(block)
+
+  read_off(cluster, past, :a, block)
+}
+
+// `Session.play` claims that the disk stays foreign until an operator discards it.
+pub proof fn a_foreign_disk_is_untouched(
+  cluster: Cluster,
+  past: [Entry],
+  side: Side,
+  block: Block,
+) {
+  spec server = cluster.server(side)
+
+  require is_sound(cluster, past), server.disk.is_foreign(), block < cluster.a.disk.blocks.size
+
+  claim server.disk.blocks.get(block) == :foreign
+  claim server.role is :secondary and server.link is :apart | :comparing | :stopped(_)
+
+  read_off(cluster, past, side, block)
+}
