@@ -289,14 +289,7 @@ fn record(node: Node, take decisions: List<Decision>, edit log: List<Entry>) {
     newest_in(log, block) == max(newest_in(old log, block), newest_acknowledged(decisions, block))
   }
 
-  for at, decision in take decisions {
-    invariant every block: Block {
-      newest_in(log, block)
-        == max(newest_in(old log, block), newest_acknowledged((old decisions)[..at], block))
-    }
-
-    log.push(Entry { node, decision })
-  }
+  for decision in take decisions { log.push(Entry { node, decision }) }
 }
 
 fn post(

@@ -78,6 +78,8 @@ pub proof fn report_arrives(
   } by {
     sides_agree(watch, was, log, side)
     packets_join([packet], now.network.packets(from_tiebreaker(side).reversed()), watch.block)
+
+    // With the report put back, it's the same world.
     drift_is_safe(
       watch.world(was, log, side),
       watch.world(now, log, side).with_reports(reports_in([packet])),

@@ -64,7 +64,7 @@ proof fn going_down_is_sound(
 
   disturbance_only_loses(now.network, was.network, watch.block)
   down_is_silent(now.network, from_peer(side))
-  down_is_silent(now.network, from_tiebreaker(side))
+  down_is_silent(now.network, from_tiebreaker(side))  // Its backings are lost too.
   prove later.me.inbox == Mail {} and not later.is_connected
   prove later.me.line.backings.size == 0 and later.me.line.is_flushed
   prove later.me.machine == down.me.machine and later.peer.machine == down.peer.machine
@@ -139,7 +139,15 @@ pub proof fn restart_is_sound(
     disturbance_only_loses(now.network, was.network, watch.block)
     if node.side is some(side) {
       sides_agree(watch, was, earlier, side)
-      drift_is_safe(watch.world(was, earlier, side), watch.world_before(now, log, side, :started))
+      (down, up) = (watch.world(was, earlier, side), watch.world_before(now, log, side, :started))
+
+      // Until it has read its journal, the server is the same machine as when it was down.
+      prove up.me.machine == down.me.machine and up.peer.machine == down.peer.machine
+
+      // Starting takes no packet from the network.
+      prove up.me.inbox == watch.world(now, log, side).me.inbox
+        and up.me.line == watch.world(now, log, side).me.line
+      drift_is_safe(down, up)
     } else {
       drift_is_safe(watch.world(was, earlier, :a), watch.world(now, log, :a))
     }

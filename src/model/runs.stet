@@ -163,9 +163,9 @@ proof fn run_is_sound(
 
   if is_reported(was.network, side, out) {
     report_is_safe(unreported)
-    prove real == unreported.reported() by { cases has_power }
+    prove real == unreported.reported()
   } else {
-    prove real == unreported by { cases has_power }
+    prove real == unreported
   }
 
   sides_agree(watch, now, log, side)

@@ -52,10 +52,7 @@ pub proof fn a_new_cluster_is_sound(cluster: Cluster) {
 proof fn logs_join(past: [Entry], log: [Entry], block: Block) {
   claim newest_in(past + log, block) == max(newest_in(past, block), newest_in(log, block))
 
-  if log.size > 0 {
-    logs_join(past, log[..log.size - 1], block)
-    prove (past + log)[..past.size + log.size - 1] == past + log[..log.size - 1]
-  }
+  if log.size > 0 { logs_join(past, log[..log.size - 1], block) }
 }
 
 // The watch that carries a block through the next step.
@@ -130,7 +127,7 @@ pub proof fn read_off(cluster: Cluster, past: [Entry], side: Side, block: Block)
 
   prove watch.finds_sound(cluster, past)
   sides_agree(watch, cluster, past, side)
-  world.flip_is_safe(seen)
   soundness_keeps_the_rules(seen)
-  soundness_keeps_the_rules(seen.flipped())
+  world.flip_is_safe(seen)
+  soundness_keeps_the_rules(seen.flipped())  // The rules hold for its peer too.
 }

@@ -69,7 +69,6 @@ pub proof fn carrying_on_is_safe(now: Turn, move: Move) {
     }
   } by {
     if world.peer.inbox.is_possible() and now.applied_to(world).is_sound() {
-      inboxes_are_possible(now.applied_to(world))
       mail.grouping_is_ignored(world.peer.inbox, now.sent, now.machine.sends(move))
       move_is_safe(now.applied_to(world), move, world.me.inbox)
       prove now.applied_to(world).after(move, world.me.inbox) == now.make(move).applied_to(world)

@@ -189,5 +189,4 @@ pub proof fn sides_agree(watch: Watch, cluster: Cluster, log: [Entry], side: Sid
   claim watch.world(cluster, log, side).is_sound() == watch.world(cluster, log, :a).is_sound()
 
   world.flip_is_safe(watch.world(cluster, log, :a))
-  prove watch.world(cluster, log, :b) == watch.world(cluster, log, :a).flipped()
 }

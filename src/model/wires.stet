@@ -79,7 +79,6 @@ pub proof fn packets_join(first: [Packet<Message>], second: [Packet<Message>], b
   if second.last() is some(last) {
     rest = second[..second.size - 1]
     packets_join(first, rest, block)
-    prove (first + second)[..first.size + rest.size] == first + rest
     grouping_is_ignored(mail_of(first, block), mail_of(rest, block), note_in(last, block).mail())
   }
 }
@@ -112,7 +111,6 @@ pub proof fn breaking_only_loses(
 
   notices_say_nothing(packets, block)
   if earlier.is_prefix_of(packets) {
-    prove packets == earlier + packets[earlier.size..]
     packets_join(earlier, packets[earlier.size..], block)
     notices_say_nothing(packets[earlier.size..], block)
   }
@@ -159,6 +157,5 @@ pub proof fn mail_is_posted(messages: [PeerMessage], block: Block) {
   if messages.size > 0 {
     rest = messages[..messages.size - 1]
     mail_is_posted(rest, block)
-    prove packets_for(messages)[..rest.size] == packets_for(rest)
   }
 }

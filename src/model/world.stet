@@ -257,7 +257,6 @@ pub proof fn drift_is_safe(world: World, later: World) {
   rewired = world.with_wires_of(later)
   if rewired != world { break_is_safe(world, rewired) }
   ruling_is_safe(rewired, World { ..later, made: world.made })
-  prove World { ..later, made: world.made }.is_sound()
 }
 
 pub proof fn promising_less_is_safe(world: World, acknowledged: Int) {

@@ -193,7 +193,7 @@ proof fn own_move_is_safe(
   claim server.has_gone_on(start, out, block, has_power)
 
   turn.carrying_on_is_safe(start, move)
-  turn.losing_power_is_safe(start, server.wreck(out, block))
+  turn.losing_power_is_safe(start, server.wreck(out, block))  // The move may have left no trace.
   turn.losing_power_is_safe(start.make(move), server.wreck(out, block))
 }
 
