@@ -75,6 +75,7 @@ fn Route.channel(self) -> Size {
   2 * @cable() + if Int(@from) < Int(@to) { 0 } else { 1 }
 }
 
+// What's on its way, oldest first.
 pub spec fn Network.packets(self, route: Route) -> [Packet<M>] {
   @channels[route.channel()].packets.items()
 }

@@ -1,5 +1,11 @@
 // The rules about the three machines together, as they're proved of every run. A Session's cluster
-// is always sound, and a sound cluster keeps each rule below. src/model has the proof.
+// is always sound, and a sound cluster keeps each rule below. The proof has three layers:
+//
+//   1. model/world.stet shows that a model of the machines, which follows one block, stays sound.
+//   2. server/modeled.stet shows that a real server only makes the model's moves.
+//   3. model/watch.stet shows the same of the network, the tiebreaker and each step of a script.
+//
+// The model is only a means, so a mistake in it can't make these claims true of a faulty program.
 import ./cluster { Cluster }
 import ./decisions { Entry }
 import ./model/watch { has_faultless_link, is_sound, read_off }

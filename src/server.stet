@@ -173,6 +173,8 @@ fn Server.react(edit self, input: Input, edit out: Outbox) {
   }
 
   claim @keeps_its_word(out, old self, input)
+
+  // If the power fails, `handle` goes no further, so this ends its proof.
   claim every block in 0..@disk.geometry.blocks {
     made = (old self).before(input, block).make(@move_from(old self, input, block))
     if made.may_crash_to(@wreck(out, block)) { made.ends_in(@wreck(out, block)) }

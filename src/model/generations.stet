@@ -33,6 +33,7 @@ spec fn World.has_target(self) -> Bool {
   @me.machine.phase is :copying or @me.inbox.readies.size > 0
 }
 
+// A target stays outdated until it adopts the generation that its source has just begun.
 spec fn World.keeps_copies(self) -> Bool {
   (me, peer) = (@me.machine, @peer.machine)
   (down, up) = (@peer.inbox, @me.inbox)

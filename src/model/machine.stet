@@ -1,4 +1,5 @@
-// A server as far as it matters to one block, and the moves that it may make.
+// A server as far as it matters to one block, and the moves that it may make. It may do more than a
+// real server does, such as stop any copy. server/modeled.stet says which move each input causes.
 import ../server { Role }
 import ../volume { Content, Write }
 import ./mail { Mail, Note }

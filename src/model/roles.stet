@@ -3,6 +3,7 @@ part of world
 
 spec fn World.leads(self) -> Bool { @me.machine.role is :primary or @me.inbox.consents > 0 }
 
+// A candidate has one question open, so two can't both get consent.
 spec fn World.keeps_roles(self) -> Bool {
   (me, peer) = (@me.machine, @peer.machine)
   (down, up) = (@peer.inbox, @me.inbox)

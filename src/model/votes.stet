@@ -30,6 +30,8 @@ spec fn World.will_show_past(self, number: Int) -> Bool {
     and if @me.line.known is some(known) { known.number > number }
 }
 
+// At most one server is entitled to a generation, and the tiebreaker either remembers that or will
+// learn it in time.
 spec fn World.keeps_votes(self) -> Bool {
   line = @me.line
   number = @entitlement()

@@ -1,4 +1,6 @@
-// How the model sees a whole cluster.
+// How the model sees a whole cluster. The parts show that whatever happens to a cluster may happen
+// to the model. In them, `was` and `earlier` are a cluster and its log before something happened,
+// and `now` and `log` are the same afterward.
 part failures, deliveries, runs, sessions
 
 import ../cluster { Cluster }
@@ -11,14 +13,14 @@ import ../volume { Block, Side, Write }
 import ./machine { Move }
 import ./mail { Mail }
 import ./turn { Turn }
-import ./view { acknowledged_by, mail_in, newest_acknowledged, number_of }
+import ./view { acknowledged_by, mail_in, newest_acknowledged }
 import ./wires {
-  Wires, disturbance_only_loses, backings_in, mail_of, notices_say_nothing, reports_in, from_peer,
-  from_tiebreaker, mail_is_posted, packets_for, packets_join, report_of, wires,
+  Wires, backings_in, disturbance_only_loses, from_peer, from_tiebreaker, mail_is_posted, mail_of,
+  notices_say_nothing, packets_for, packets_join, report_of, reports_in, wires,
 }
 import ./world {
-  Line, Report, Site, World, crash_is_safe, drift_is_safe, soundness_keeps_the_rules,
-  forgetting_is_safe, move_is_safe, report_is_safe, swap_is_safe,
+  Line, Report, Site, World, crash_is_safe, drift_is_safe, forgetting_is_safe, move_is_safe,
+  report_is_safe, soundness_keeps_the_rules, swap_is_safe,
 }
 
 // What a proof follows through a step.
@@ -70,7 +72,7 @@ pub spec fn Watch.world(self, cluster: Cluster, log: [Entry], side: Side) -> Wor
   }
 }
 
-// The facts that the model takes for granted.
+// What has to stay true of a cluster, besides what the model sees.
 pub spec fn Watch.fits(self, cluster: Cluster) -> Bool {
   @block < @blocks and every side: Side {
     server = cluster.server(side)
@@ -121,6 +123,7 @@ pub spec fn Watch.world_before(
   World { ..now, me, made: if input is :write(_) { now.made - 1 } else { now.made } }
 }
 
+// Whether it was sound just before the server got this input.
 pub spec fn Watch.finds_ready(
   self,
   cluster: Cluster,

@@ -4,7 +4,7 @@ import ../network { Network, Packet, Route, are_notices, node_of }
 import ../tiebreaker { Status }
 import ../volume { Block, Side }
 import ./mail { Mail, Note, grouping_is_ignored }
-import ./view { mail_in, note_of, number_of }
+import ./view { mail_in, note_of }
 import ./world { Report }
 
 pub spec fn note_in(packet: Packet<Message>, block: Block) -> Note {

@@ -1,5 +1,6 @@
 // The three machines and their network, as far as they matter to one block. A world is seen from
-// one server, `me`, and `flipped` sees it from the other.
+// one server, `me`, and `flipped` sees it from the other. The parts say what makes a world sound,
+// and the lemmas here show that nothing which may happen to a sound world makes it unsound.
 part generations, roles, votes, writes
 
 import ../volume { Content }
@@ -15,7 +16,7 @@ pub spec data Line {
   known: Report? = none,       // The last one that it heard.
   has_vote: Bool = false,
   backings: List<Int> = [],  // The generations of the backings on their way to the server.
-  is_flushed: Bool = true,   // The server can't report until those have all arrived.
+  is_flushed: Bool = true,   // The server can't report until those are all gone.
 }
 
 pub spec data Site { machine: Machine, inbox: Mail, line: Line }
@@ -62,12 +63,7 @@ pub spec fn World.after(self, move: Move, inbox: Mail) -> World {
 // A connection closes or opens. The last messages in either direction may be lost.
 pub spec fn World.may_break_to(self, later: World) -> Bool {
   (up, down) = (later.me.inbox, later.peer.inbox)
-  later == World {
-    ..self,
-    me: Site { ..@me, inbox: up },
-    peer: Site { ..@peer, inbox: down },
-    is_connected: later.is_connected,
-  }
+  later == @with_wires_of(later)
     and up.is_start_of(@me.inbox)
     and down.is_start_of(@peer.inbox)
     and if later.is_connected {
@@ -131,6 +127,8 @@ pub spec fn World.may_rule_to(self, later: World) -> Bool {
     and @flipped().may_rule_on_me(later.flipped())
 }
 
+// It backs a server that has its vote or is alone already. It only votes once it has heard that the
+// other server isn't ahead.
 spec fn World.may_rule_on_me(self, later: World) -> Bool {
   (was, now) = (@me.line, later.me.line)
   (now.known == was.known or (now.known is some(heard) and was.reports.has(heard)))

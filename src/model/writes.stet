@@ -110,6 +110,7 @@ spec fn World.keeps_acknowledged(self) -> Bool {
     }
 }
 
+// Clearing a mark, or taking a write out of flight, never uncovers a difference.
 spec fn World.keeps_differences(self) -> Bool {
   (me, peer) = (@me.machine, @peer.machine)
   (sent, up) = (@peer.inbox.values, @me.inbox)
