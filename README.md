@@ -6,7 +6,7 @@ Simulates one volume that's mirrored by two servers, `a` and `b`, with a diskles
     tmp/main --blocks 8 play stories/interrupted.txt # a script, from a file or standard input
     tmp/main random --seed 7 --steps 100             # random failures, and then repairs
 
-`--blocks`, `--region-size` and `--journal-size` shape the volume, and are 16, 4 and 2 by default. A volume has at most 10,000,000 blocks, and a full copy of that many takes over 3 GB. The lines that begin with `>` in any transcript are a script that replays it. The exit code is 0, or 1 if the audit saw a rule broken, 2 for a bad script or option, 3 if output was lost, 102 if memory ran out, and 141 if the reader closed its pipe.
+`--blocks`, `--region-size` and `--journal-size` shape the volume, and are 16, 4 and 2 by default. A volume has at most 10,000,000 blocks, and a full copy of that many takes over 3 GB. The lines that begin with `>` in any transcript are a script that replays it. The exit code is 0, or 1 if the audit saw a rule broken, 2 for a bad script or option, 3 if output was lost, 101 if one of the checks below failed, 102 if memory ran out, and 141 if the reader closed its pipe.
 
 ## Scripts
 A run starts with the disks in sync and no primary. Each line has one command, and a word that begins with `#` starts a comment. The network settles after each command, unless it's held. stories/ has samples.
@@ -33,11 +33,32 @@ A run starts with the disks in sync and no primary. Each line has one command, a
 The machines' rules are in src/server.stet and its parts, src/tiebreaker.stet and src/history.stet. NOTES.md has the rules that must always hold, and the choices made where the spec is silent.
 
 ## What's proved, and what isn't
-These are proved of one machine at a time, for any messages, and with a power cut after any disk update:
-- A server whose disk is recorded as outdated is never the primary, and never the source of a copy.
+**Proved of the three machines together,** after every step of any run, for any size of volume (src/rules.stet):
+- No acknowledged write is lost. There's always a disk in the newest generation, and each such disk holds every acknowledged write, or a later write to the same block.
+- The disks match after a copy. While both servers are in sync on an unbroken connection, their disks agree on every block that has no write in flight, and at most one of them is the primary.
+- The two servers are never both alone. Only a disk in the newest generation is alone, or is copied from.
+- Unless a disk is foreign, every block where the two differ is covered by a mark or a journal.
+- A foreign disk keeps all its data until an operator discards it. Until then, its server is never the primary, and takes no part in a copy.
+
+**Proved of one machine,** for any messages, and with a power cut after any disk update:
+- A server whose disk is recorded as outdated is never the primary, and never the source of a copy. A disk stops being outdated only when a copy ends.
 - The plan for a copy never overwrites a generation that its source hasn't been through, and stops if the histories have nothing in common. A disk that's ahead, and isn't outdated, is the source.
+- A source adds the target's marks to its own, and finishes only when none is left. It clears a mark only when the target says that it has stored the block, and a target only says that once it has.
+- A mirrored write is acknowledged only when the peer says that it has stored that write, and the peer only says that once it has.
 - The primary puts a client's write on its own disk only where a mark or the journal covers it. The journal covers every write in flight. Recalling those writes marks them, and recovering from a crash leaves covered whatever was covered.
 - A server writes alone only as a backed primary whose disk records that it's alone.
+- A server that's stopped for an operator changes no block of a foreign disk.
 - The tiebreaker backs only a server that has its vote, or that reports being alone already. Until it crashes, it never moves a vote within a generation, and it doesn't vote before it has heard from both servers.
 
-**The rules about the three machines together are not proved:** that no acknowledged write is lost, that the disks match after a copy, that both servers never carry on alone, and that a foreign disk is left untouched. An audit checks them in every run, reading the disks after each promotion and resynchronization, and at the end. Tests apply that audit after every step of random runs, and to every order of events in a two-block cluster, with up to two failures, or one failure and two orders or writes. They also test that a repaired cluster takes writes again.
+**Where the proofs stop.** They cover the failures that a script can cause, so not a torn update, a damaged message or the loss of the only current disk. They're about the simulated machines, and not the reading of a script or the printing of a transcript. And they only say that no harm is done, which would also be true of servers that refused everything.
+
+**Checked at run time.** The proofs rely on a few checks, which end the run if they fail: that each message suits its receiver's state, that a peer answers writes in order, and that a history is in order. It's only tested that they never fail.
+
+An audit also watches every run, and shares none of the rules that it judges. It follows each decision, and reads both disks after a promotion or a resynchronization, before a discard or a swap, and at the end.
+
+**Only tested:**
+- That the disks are never both outdated or behind, so that one of them can always be promoted.
+- That a repaired cluster finishes its copy, and takes writes again.
+- That the audit notices a broken rule, and that the command then says so and exits with 1.
+
+Tests apply the audit after every step of random runs, and to every order of events in a two-block cluster, with up to two failures, or one failure and two orders or writes to either block.
