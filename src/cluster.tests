@@ -1,4 +1,5 @@
 import ./audit { Audit }
+import ./stories { decided }
 import ./volume { Block, Write }
 
 // A new disk on which these blocks have been written, and marked.
@@ -85,4 +86,12 @@ test "two outdated disks stop the copy, and the audit notices" {
     "a: stops the copy for an operator: the only possible source is outdated",
   ]
   expect Audit.new().inspect(cluster) fails :no_current_disk
+}
+
+test "a command about a cable says so if it can't apply" {
+  expect decided("cut a b", "heal a t") == ["a: has no cut cable to there, so nothing happens"]
+  expect decided("cut a b", "cut b a") == ["b: is cut off from there already, so nothing happens"]
+  expect decided("crash a", "timeout a b") == ["a: is down, so nothing happens"]
+  expect decided(each("cut a b", "crash b"), "timeout a b")
+    == ["a: has no connection to there, so nothing happens"]
 }
