@@ -1,5 +1,7 @@
+import random
 import ./audit { Audit }
-import ./stories { decided }
+import ./chaos
+import ./stories { after, decided }
 import ./volume { Block, Write }
 
 // A new disk on which these blocks have been written, and marked.
@@ -94,4 +96,41 @@ test "a command about a cable says so if it can't apply" {
   expect decided("crash a", "timeout a b") == ["a: is down, so nothing happens"]
   expect decided(each("cut a b", "crash b"), "timeout a b")
     == ["a: has no connection to there, so nothing happens"]
+}
+
+// Every kind of step but the settings, which are `hold`, `release` and `crash_after`.
+fn actions() -> List<Step> {
+  var steps = List<Step>()
+  for side in Side.all {
+    steps += [:promote(side), :demote(side), :write(side, 0, "x"), :swap(side), :discard(side)]
+  }
+
+  for node in Node.all { steps += [:crash(node), :restart(node)] }
+  for route in routes {
+    steps += [:cut(route), :heal(route), :time_out(route), :deliver(route, 1), :deliver(route, 3)]
+  }
+
+  steps
+}
+
+// Tries each action in each state of a random run. `judge` is told whether it changed anything, and
+// what was decided.
+fn try_actions(seed: u32, judge: fn(Bool, [Entry])) {
+  var cluster = after(""), rng = random.new(seed)
+  for _ in 0..60 {
+    for step in actions() {
+      var tried = copy cluster
+      log = tried.play(step)
+
+      // A client numbers a write that no server takes, too.
+      tried.writes_made = cluster.writes_made
+      judge(tried != cluster, log)
+    }
+
+    _ = cluster.play(chaos.next_step(cluster, edit rng))
+  }
+}
+
+test "an action that changes nothing is never silent" (seed: u32) {
+  try_actions(seed, (has_changed, log) => { expect has_changed or not log.is_empty() })
 }
