@@ -77,7 +77,6 @@ pub spec fn Step.discarded(self) -> Side? {
 
 fn Cluster.begin(edit self, step: Step, edit log: List<Entry>) {
   claim stays_sound(self, log, old self, old log, step.discarded()) by {
-    if step is :cut(_) | :heal(_) | :time_out(_) { watch.disturbance_is_sound(self, old self, log) }
     if step is :crash(node) { watch.any_machine_may_crash(old self, old log, node) }
     if step is :promote(side) { watch.orders_are_expected(old self, old log, side, :promote) }
     if step is :demote(side) { watch.orders_are_expected(old self, old log, side, :demote) }
@@ -96,9 +95,9 @@ fn Cluster.begin(edit self, step: Step, edit log: List<Entry>) {
     :restart(node) => @restart(node, edit log)
     :swap(side) => @swap(side, edit log)
     :discard(side) => @order(side, :discard, edit log)
-    :cut(route) => @network.cut(route)
-    :heal(route) => @network.heal(route)
-    :time_out(route) => @network.time_out(route)
+    :cut(route) => @cut(route, edit log)
+    :heal(route) => @heal(route, edit log)
+    :time_out(route) => @time_out(route, edit log)
     :hold => @is_held = true
     :release => @is_held = false
     :deliver(route, packets) => @deliver_some(route, packets, edit log)
@@ -194,6 +193,31 @@ fn Cluster.swap(edit self, side: Side, edit log: List<Entry>) {
   disk = Disk.foreign(@a.disk.geometry)
   @server(side) = Server.new(side, disk)
   proof watch.swap_is_sound(self, log, old self, old log, side)
+}
+
+fn Cluster.cut(edit self, route: Route, edit log: List<Entry>) {
+  claim stays_sound(self, log, old self, old log, none)
+
+  if @network.is_cut(route) { return ignore(route.from, :cut_already, edit log) }
+  @network.cut(route)
+  proof watch.disturbance_is_sound(self, old self, log)
+}
+
+fn Cluster.heal(edit self, route: Route, edit log: List<Entry>) {
+  claim stays_sound(self, log, old self, old log, none)
+
+  if not @network.is_cut(route) { return ignore(route.from, :not_cut, edit log) }
+  @network.heal(route)
+  proof watch.disturbance_is_sound(self, old self, log)
+}
+
+fn Cluster.time_out(edit self, route: Route, edit log: List<Entry>) {
+  claim stays_sound(self, log, old self, old log, none)
+
+  if not @check_running(route.from, edit log) { return }
+  if not @network.can_time_out(route) { return ignore(route.from, :no_connection, edit log) }
+  @network.time_out(route)
+  proof watch.disturbance_is_sound(self, old self, log)
 }
 
 fn Cluster.deliver_some(edit self, route: Route, packets: Count, edit log: List<Entry>) {

@@ -1,7 +1,7 @@
 import random
 import ./audit { Audit }
 import ./chaos
-import ./stories { after, decided }
+import ./stories { after, decided, disks }
 import ./volume { Block, Write }
 
 // A new disk on which these blocks have been written, and marked.
@@ -96,6 +96,12 @@ test "a command about a cable says so if it can't apply" {
   expect decided("crash a", "timeout a b") == ["a: is down, so nothing happens"]
   expect decided(each("cut a b", "crash b"), "timeout a b")
     == ["a: has no connection to there, so nothing happens"]
+}
+
+test "a timeout loses what a crashed machine had sent" {
+  sent = "promote a; hold; write a 0 x; crash a"
+  expect disks(after("{sent}; release")) == "x . . . . . / x . . . . ."
+  expect disks(after("{sent}; timeout b a; release")) == "x . . . . . / . . . . . ."
 }
 
 // Every kind of step but the settings, which are `hold`, `release` and `crash_after`.

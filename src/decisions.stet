@@ -64,6 +64,9 @@ pub table Mishap | text: Str {
   running        | "is running already"
   not_down       | "has to be down for a swap"
   only_copy      | "has the only current copy of the volume"
+  cut_already    | "is cut off from there already"
+  not_cut        | "has no cut cable to there"
+  no_connection  | "has no connection to there"
   no_packet      | "has nothing to receive from there"
 }
 

@@ -209,6 +209,11 @@ fn Network.hang_up(edit self, route: Route) {
   }
 }
 
+// A connection that has closed can still be given up while more than that news is on its way.
+pub fn Network.can_time_out(self, route: Route) -> Bool {
+  @cables[route.cable()] is :connected or @waiting(route.reversed()) > 1
+}
+
 pub fn Network.time_out(edit self, route: Route) {
   claim @is_only_disturbed(old self) and @has_same_machines(old self)
 
