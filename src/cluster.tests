@@ -140,3 +140,10 @@ fn try_actions(seed: u32, judge: fn(Bool, [Entry])) {
 test "an action that changes nothing is never silent" (seed: u32) {
   try_actions(seed, (has_changed, log) => { expect has_changed or not log.is_empty() })
 }
+
+test "a delivery that runs out of packets says how many arrived" {
+  expect decided("promote a; hold; write a 0 x", "deliver a b 2")
+    == ["b: had only 1 packet to receive from there"]
+  expect decided("hold", "deliver a b 2")
+    == ["b: has nothing to receive from there, so nothing happens"]
+}
