@@ -147,3 +147,9 @@ test "a delivery that runs out of packets says how many arrived" {
   expect decided("hold", "deliver a b 2")
     == ["b: has nothing to receive from there, so nothing happens"]
 }
+
+test "an action that's reported as doing nothing changes nothing" (seed: u32) {
+  try_actions(seed, (has_changed, log) => {
+    if log.any(entry => entry.decision is :ignored(_)) { expect log.size == 1 and not has_changed }
+  })
+}
