@@ -112,11 +112,16 @@ fn Cluster.settle(edit self, edit log: List<Entry>) {
   }
 }
 
-fn ignore(node: Node, mishap: Mishap, edit log: List<Entry>) {
+fn remark(node: Node, take decision: Decision, edit log: List<Entry>) {
+  proved require decision is not :acknowledged(_, _)
   claim acknowledges_nothing(log, old log)
   claim every cluster: Cluster { stays_sound(cluster, log, cluster, old log, none) }
 
-  log.push(Entry { node, decision: :ignored(mishap) })
+  log.push(Entry { node, decision })
+}
+
+fn ignore(node: Node, mishap: Mishap, edit log: List<Entry>) {
+  remark(node, :ignored(mishap), edit log)
 }
 
 fn Cluster.check_running(self, node: Node, edit log: List<Entry>) -> Bool {
@@ -223,8 +228,9 @@ fn Cluster.time_out(edit self, route: Route, edit log: List<Entry>) {
 fn Cluster.deliver_some(edit self, route: Route, packets: Count, edit log: List<Entry>) {
   claim stays_sound(self, log, old self, old log, none)
 
-  for _ in 0..packets {
-    if not @deliver(route, edit log) { return ignore(route.to, :no_packet, edit log) }
+  if @network.waiting(route) == 0 { return ignore(route.to, :no_packet, edit log) }
+  for received in 0..packets {
+    if not @deliver(route, edit log) { return remark(route.to, :ran_out(received), edit log) }
   }
 }
 

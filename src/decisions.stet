@@ -9,6 +9,7 @@ pub type Decision =
   | lost_power
   | restarted
   | ignored(Mishap)
+  | ran_out(received: Int)
   | swapped
   | discarded
   | lost_peer
@@ -82,6 +83,7 @@ fn describe(decision: Decision) -> Text {
     :lost_power => "loses power just after a disk update"
     :restarted => "restarts"
     :ignored(mishap) => "{mishap.text}, so nothing happens"
+    :ran_out(received) => "had only {received.with_noun("packet", "packets")} to receive from there"
     :swapped => "now has a disk from another volume"
     :discarded => "discards its disk's history, and marks every block"
     :lost_peer => "loses its peer"
