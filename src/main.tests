@@ -30,6 +30,17 @@ test "a script's decisions are printed, and then both disks" with scenarios {
   })
 }
 
+test "`show` prints the disks as they are then, and the ending says if they differ" with scenarios {
+  with_tool(() => {
+    run = run_command(
+      "--blocks 2 play",
+      input: "promote a\ncrash b\nwrite a 0 x\nshow\nwrite a 1 y",
+    )
+    expect run.stdout.contains("a      x  .\nb      .  .\n       ^\n> write a 1 y\n")
+    expect run.stdout.ends_with("2 acknowledged writes, none lost; the disks differ\n")
+  })
+}
+
 test "bad input exits with 2, and nothing is played" with scenarios {
   with_tool(() => {
     expect run_command("play x")

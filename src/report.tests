@@ -1,0 +1,58 @@
+import ./stories { after }
+import ./volume { Geometry }
+
+test "each disk is drawn as it is, with a ^ wherever they hold different writes" {
+  var cluster = Cluster.new(Geometry { blocks: 18 })
+  stories.tell(edit cluster, "promote a; write a 0 x; write a 15 y; hold")
+  stories.tell(edit cluster, "write a 0 x; write a 17 kitchen; cut b t")
+  expect picture(cluster) == """
+    a: primary, in sync, 2 writes pending; history g0a g1a; journal blocks 0-3, 16-17
+    b: secondary, in sync; history g0a g1a
+    t: no vote given
+    network: 2 held from a to b, b-t is cut, 1 held from b to t, 1 held from t to b
+    block  0  1  2  3  4  5  6  7  8  9  10  11  12  13  14  15
+    a      x  .  .  .  .  .  .  .  .  .  .   .   .   .   .   y
+    b      x  .  .  .  .  .  .  .  .  .  .   .   .   .   .   y
+           ^
+    block  16  17
+    a      .   kitchen
+    b      .   .
+               ^
+
+    """
+}
+
+test "it shows which server is alone, and which is outdated" {
+  expect picture(after("promote b; cut a b; write b 2 x")) == """
+    a: secondary, apart; history g0a g1a; outdated
+    b: primary, apart, backed; history g0a g1a g2b; marked block 2
+    t: last voted for b, in generation number 1
+    network: a-b is cut
+    block  0  1  2  3  4  5
+    a      .  .  .  .  .  .
+    b      .  .  x  .  .  .
+                 ^
+
+    """
+}
+
+test "it shows a foreign disk, and a copy that's stopped" {
+  expect picture(after("crash t; crash b; swap b; restart b")) == """
+    a: secondary, stopped for an operator; history g0a g1a
+    b: secondary, stopped for an operator; history x7a
+    t: down
+    block  0  1  2  3  4  5
+    a      .  .  .  .  .  .
+    b      ?  ?  ?  ?  ?  ?
+           ^  ^  ^  ^  ^  ^
+
+    """
+}
+
+test "it shows which way a copy goes" {
+  copying = after("crash b; swap b; restart b; hold; discard b; deliver b a; deliver a b")
+  expect picture(copying).lines()[..2] == [
+    "a: secondary, source of a copy; history g0a g1a",
+    "b: secondary, target of a copy; no history; outdated; marked blocks 0-5",
+  ]
+}
