@@ -51,6 +51,14 @@ test "bad input exits with 2, and nothing is played" with scenarios {
   })
 }
 
+test "the options set the size of a region, and of the journal" with scenarios {
+  with_tool(() => {
+    writes = "promote a\nwrite a 0 x\nwrite a 5 x\nwrite a 10 x\nwrite a 15 x"
+    run = run_command("--blocks 17 --region-size 5 --journal-size 3 play", input: writes)
+    expect run.stdout.contains("a: primary, in sync; history g0a g1a; journal blocks 5-16\n")
+  })
+}
+
 test "a volume that's too large is refused" with scenarios {
   with_tool(() => {
     run = run_command("--blocks {each(10_000_001, Int.max_value())} play story")
@@ -73,6 +81,13 @@ test "a random run ends repaired, and its commands replay it" with scenarios {
     commands = run.stdout.lines().filter_map(line => line.strip_prefix("> "))
     expect commands.size >= 100
     expect run_command("play", input: commands.join("\n")) == run
+  })
+}
+
+test "a random run is chosen by its seed" with scenarios {
+  with_tool(() => {
+    runs = [1, 2, 3, 2].map(seed => run_command("random --seed {seed}").stdout)
+    expect runs[1] == runs[3] and Set.of(runs).size == 3
   })
 }
 
