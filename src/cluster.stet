@@ -4,11 +4,13 @@ import ./decisions { Decision, Entry, Mishap }
 import ./disk { Disk, PowerCut }
 import ./messages { Message, PeerMessage }
 import ./model/view { newest_acknowledged }
-import ./model/watch { Watch, acknowledges_nothing, has_posted, newest_in, stays_sound }
+import ./model/watch {
+  Watch, acknowledges_nothing, has_posted, newest_in, stays_sound, stays_sound_with,
+}
 import ./network { Network, Node, Packet, Route, node_of, routes }
 import ./server { Input, Outbox, Server }
 import ./tiebreaker { Ruling, Status, Tiebreaker }
-import ./volume { Block, Count, Geometry, Side, Write }
+import ./volume { Block, Count, Geometry, Side, Write, WriteNumber }
 
 pub type Step =
   | promote(Side)
@@ -46,14 +48,17 @@ fn Cluster.with_disks(take a: Disk, take b: Disk) -> Cluster {
 
 // A new volume, whose servers have met and are both secondaries.
 pub fn Cluster.new(geometry: Geometry) -> Cluster {
-  claim watch.is_sound(result, [])
+  claim every absent: Write? { watch.is_sound_without(result, [], absent) }
 
   var cluster = Cluster.with_disks(Disk.new(geometry), Disk.new(geometry))
   spec unmet = cluster
-  proof watch.a_new_cluster_is_sound(unmet)
   _log = cluster.play(:release)
-  proof watch.a_step_is_sound(cluster, _log, unmet, [], none)
-  proof watch.the_past_may_be_dropped(cluster, _log)
+  prove every absent: Write? { watch.is_sound_without(cluster, [], absent) } by {
+    watch.a_new_cluster_is_sound(unmet, absent)
+    watch.a_step_is_sound(cluster, _log, unmet, [], none, none, absent)
+    watch.the_past_may_be_dropped(cluster, _log, absent)
+  }
+
   cluster
 }
 
@@ -63,7 +68,8 @@ pub fn Cluster.server(self, side: Side) -> edit Server {
 
 // Takes the step, lets the network settle unless it's held, and returns what was decided.
 pub fn Cluster.play(edit self, step: Step) -> List<Entry> {
-  claim stays_sound(self, result, old self, [], step.discarded())
+  claim stays_sound_with(self, result, old self, [], step.discarded(), step.accepted_by(old self))
+  claim @writes_made == old @writes_made + if step is :write(_, _, _) { 1 } else { 0 }
 
   var log = List<Entry>()
   @begin(step, edit log)
@@ -75,8 +81,22 @@ pub spec fn Step.discarded(self) -> Side? {
   if self is :discard(side) { side } else { none }
 }
 
+// The write that this step gives to a primary, as the client worded it.
+pub spec fn Step.accepted_by(self, cluster: Cluster) -> Write? {
+  :write(side, block, value) = self else return none
+  if cluster.server(side).role is not :primary { return none }
+  Write { id: try WriteNumber.of(cluster.writes_made + 1), block, value }
+}
+
 fn Cluster.begin(edit self, step: Step, edit log: List<Entry>) {
-  claim stays_sound(self, log, old self, old log, step.discarded()) by {
+  claim stays_sound_with(
+    self,
+    log,
+    old self,
+    old log,
+    step.discarded(),
+    step.accepted_by(old self),
+  ) by {
     if step is :crash(node) { watch.any_machine_may_crash(old self, old log, node) }
     if step is :promote(side) { watch.orders_are_expected(old self, old log, side, :promote) }
     if step is :demote(side) { watch.orders_are_expected(old self, old log, side, :demote) }
@@ -130,7 +150,14 @@ fn Cluster.check_running(self, node: Node, edit log: List<Entry>) -> Bool {
 }
 
 fn Cluster.write(edit self, side: Side, block: Block, value: Text, edit log: List<Entry>) {
-  claim stays_sound(self, log, old self, old log, none)
+  claim stays_sound_with(
+    self,
+    log,
+    old self,
+    old log,
+    none,
+    Step.write(side, block, value).accepted_by(old self),
+  )
 
   @writes_made += 1
   write = Write { id: @writes_made, block, value }

@@ -8,7 +8,7 @@
 // The model is only a means, so a mistake in it can't make these claims true of a faulty program.
 import ./cluster { Cluster }
 import ./decisions { Entry }
-import ./model/watch { has_faultless_link, is_sound, read_off }
+import ./model/watch { has_faultless_link, is_sound, knows_only, read_off }
 import ./volume { Block, Side, Write }
 
 // Whether this disk holds the volume, in a generation that the other disk hasn't gone past. Only
@@ -38,7 +38,27 @@ pub proof fn no_acknowledged_write_is_lost(
   claim is_newest(cluster, :a) or is_newest(cluster, :b)
   claim if is_newest(cluster, side) { holds(cluster, side, write) }
 
-  read_off(cluster, past, side, write.block)
+  read_off(cluster, past, side, write.block, none)
+}
+
+// `accepted` is every write that a client has given to a primary. So no write is stored garbled, or
+// after it was rejected.
+pub proof fn no_write_is_made_up(
+  cluster: Cluster,
+  past: [Entry],
+  accepted: [Write],
+  side: Side,
+  block: Block,
+) {
+  spec content = cluster.server(side).disk.blocks.get(block)
+
+  require knows_only(cluster, past, accepted), block < cluster.a.disk.blocks.size
+
+  claim if content is some(:written(found)) { accepted.has(found) }
+
+  if content is some(:written(found)) and not accepted.has(found) {
+    read_off(cluster, past, side, block, found)
+  }
 }
 
 pub proof fn only_the_newest_disk_is_used(cluster: Cluster, past: [Entry], side: Side) {
@@ -53,14 +73,14 @@ pub proof fn only_the_newest_disk_is_used(cluster: Cluster, past: [Entry], side:
   claim if server.link is :copying(_) { is_newest(cluster, side) }
   claim if server.link is :target { is_newest(cluster, side.other()) }
 
-  read_off(cluster, past, side, 0)
+  read_off(cluster, past, side, 0, none)
 }
 
 pub proof fn the_servers_are_never_both_alone(cluster: Cluster, past: [Entry]) {
   require is_sound(cluster, past)
   claim not (cluster.a.disk.is_alone and cluster.b.disk.is_alone)
 
-  read_off(cluster, past, :a, 0)
+  read_off(cluster, past, :a, 0, none)
 }
 
 // Both have finished a resynchronization, and its connection hasn't broken.
@@ -79,7 +99,7 @@ pub proof fn the_disks_match_after_a_copy(cluster: Cluster, past: [Entry], block
 
   claim cluster.a.role is not :primary or cluster.b.role is not :primary
 
-  read_off(cluster, past, :a, block)
+  read_off(cluster, past, :a, block, none)
 }
 
 pub proof fn no_difference_is_hidden(cluster: Cluster, past: [Entry], block: Block) {
@@ -90,7 +110,7 @@ pub proof fn no_difference_is_hidden(cluster: Cluster, past: [Entry], block: Blo
 
   claim a.blocks.get(block) == b.blocks.get(block) or a.is_covered(block) or b.is_covered(block)
 
-  read_off(cluster, past, :a, block)
+  read_off(cluster, past, :a, block, none)
 }
 
 // `Session.play` claims that the disk stays foreign until an operator discards it.
@@ -107,5 +127,5 @@ pub proof fn a_foreign_disk_is_untouched(
   claim server.disk.blocks.get(block) == :foreign
   claim server.role is :secondary and server.link is :apart | :comparing | :stopped(_)
 
-  read_off(cluster, past, side, block)
+  read_off(cluster, past, side, block, none)
 }

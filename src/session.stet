@@ -5,7 +5,7 @@ import ./decisions { Entry }
 import ./model/watch
 import ./report
 import ./script { Command }
-import ./volume { Geometry, Side }
+import ./volume { Geometry, Side, Write }
 
 pub type Session {
   pub readonly cluster: Cluster,
@@ -14,9 +14,17 @@ pub type Session {
   pub readonly breach: Breach? = none,
   // Everything that has been decided in the run.
   past: ProofOnly<List<Entry>> = proof_only([]),
+  // Every write that a client has given to a primary.
+  accepted: ProofOnly<List<Write>> = proof_only([]),
 }
   // So every run keeps the rules in rules.stet.
-  claim watch.is_sound(@cluster, @past)
+  claim watch.is_sound(@cluster, @past) and watch.knows_only(@cluster, @past, @accepted)
+
+  // No two writes have one number, so a write's number settles its block and its text.
+  claim every write in @accepted {
+    write.id <= @cluster.writes_made
+      and every other in @accepted { other.id != write.id or other == write }
+  }
 
 pub fn Session.new(geometry: Geometry) -> Session { Session { cluster: Cluster.new(geometry) } }
 
@@ -30,6 +38,8 @@ pub fn Session.run(edit self, command: Command) -> Text {
 
 fn Session.play(edit self, step: Step) -> Text {
   claim last Cluster.play returned decided and @past == old @past + decided
+  claim @accepted
+    == old @accepted + if step.accepted_by(old @cluster) is some(write) { [write] } else { [] }
 
   // A foreign disk stays foreign until an operator discards it.
   claim every side: Side {
@@ -39,8 +49,18 @@ fn Session.play(edit self, step: Step) -> Text {
   }
 
   if step is :discard(_) | :swap(_) { @inspect() }  // It's the last chance to read a foreign disk.
+  spec given = step.accepted_by(@cluster)
   log = @cluster.play(step)
-  proof watch.a_step_is_sound(@cluster, log, old @cluster, @past, step.discarded())
+  proof watch.a_step_is_sound(@cluster, log, old @cluster, @past, step.discarded(), given, none)
+  prove every absent: Write {
+    if not @accepted.has(absent) and given != absent {
+      watch.is_sound_without(@cluster, @past + log, absent)
+    }
+  } by {
+    watch.a_step_is_sound(@cluster, log, old @cluster, @past, step.discarded(), given, absent)
+  }
+
+  @accepted = proof_only(@accepted + if given is some(write) { [write] } else { [] })
   @past = proof_only(@past + log)
 
   var text = ""

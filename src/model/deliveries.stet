@@ -167,7 +167,8 @@ pub proof fn write_is_expected(now: Cluster, was: Cluster, log: [Entry], side: S
     now.tiebreaker == was.tiebreaker
   require write.id == now.writes_made, now.writes_made == was.writes_made + 1
   claim every watch: Watch {
-    if watch.finds_sound(was, log) {
+    if watch.finds_sound(was, log)
+        and (watch.absent != write or was.server(side).role is not :primary) {
       watch.finds_sound(now, log) and watch.finds_ready(now, log, side, :write(write))
     }
   } by {

@@ -1,15 +1,27 @@
 // A run begins sound and stays sound, for every block.
 part of watch
 
-spec fn watch_on(cluster: Cluster, block: Block) -> Watch {
-  Watch { blocks: cluster.a.disk.geometry.blocks, block, acknowledged: 0, spared: none }
+spec fn watch_on(cluster: Cluster, block: Block, absent: Write?) -> Watch {
+  Watch { blocks: cluster.a.disk.geometry.blocks, block, acknowledged: 0, spared: none, absent }
 }
 
 // `past` is everything that has been decided in the run.
 pub spec fn is_sound(cluster: Cluster, past: [Entry]) -> Bool {
+  is_sound_without(cluster, past, none)
+}
+
+// The same, with no trace of that write on a disk, in a queue or on the network.
+pub spec fn is_sound_without(cluster: Cluster, past: [Entry], absent: Write?) -> Bool {
   opaque
   every block in 0..cluster.a.disk.blocks.size {
-    watch_on(cluster, block).finds_sound(cluster, past)
+    watch_on(cluster, block, absent).finds_sound(cluster, past)
+  }
+}
+
+// Whether it has no trace of any write but these.
+pub spec fn knows_only(cluster: Cluster, past: [Entry], accepted: [Write]) -> Bool {
+  every write: Write {
+    accepted.has(write) or is_sound_without(cluster, past, write)
   }
 }
 
@@ -29,12 +41,12 @@ pub spec fn is_new(cluster: Cluster) -> Bool {
     }
 }
 
-pub proof fn a_new_cluster_is_sound(cluster: Cluster) {
+pub proof fn a_new_cluster_is_sound(cluster: Cluster, absent: Write?) {
   require is_new(cluster)
-  claim is_sound(cluster, [])
+  claim is_sound_without(cluster, [], absent)
 
   prove every block in 0..cluster.a.disk.blocks.size {
-    watch_on(cluster, block).finds_sound(cluster, [])
+    watch_on(cluster, block, absent).finds_sound(cluster, [])
   } by {
     prove every route: Route {
       packets = cluster.network.packets(route)
@@ -45,7 +57,7 @@ pub proof fn a_new_cluster_is_sound(cluster: Cluster) {
       notices_say_nothing(cluster.network.packets(route), block)
     }
 
-    world.the_start_is_safe(watch_on(cluster, block).world(cluster, [], :a))
+    world.the_start_is_safe(watch_on(cluster, block, absent).world(cluster, [], :a))
   }
 }
 
@@ -56,8 +68,14 @@ proof fn logs_join(past: [Entry], log: [Entry], block: Block) {
 }
 
 // The watch that carries a block through the next step.
-spec fn next_watch(was: Cluster, past: [Entry], block: Block, spared: Side?) -> Watch {
-  Watch { ..watch_on(was, block), acknowledged: newest_in(past, block), spared }
+spec fn next_watch(
+  was: Cluster,
+  past: [Entry],
+  block: Block,
+  spared: Side?,
+  absent: Write?,
+) -> Watch {
+  Watch { ..watch_on(was, block, absent), acknowledged: newest_in(past, block), spared }
 }
 
 pub proof fn a_step_is_sound(
@@ -66,41 +84,45 @@ pub proof fn a_step_is_sound(
   was: Cluster,
   past: [Entry],
   discarded: Side?,
+  accepted: Write?,
+  absent: Write?,
 ) {
-  require is_sound(was, past), stays_sound(now, log, was, [], discarded)
-  claim is_sound(now, past + log)
+  require is_sound_without(was, past, absent),
+    stays_sound_with(now, log, was, [], discarded, accepted)
+  require accepted is none or accepted != absent
+  claim is_sound_without(now, past + log, absent)
   claim every side: Side {
     if was.server(side).disk.is_foreign() and discarded != side {
       now.server(side).disk.is_foreign()
     }
   } by {
-    prove watch_on(was, 0).finds_sound(was, past)
-    prove next_watch(was, past, 0, side).finds_sound(was, [])
+    prove watch_on(was, 0, absent).finds_sound(was, past)
+    prove next_watch(was, past, 0, side, absent).finds_sound(was, [])
   }
 
-  prove watch_on(was, 0).finds_sound(was, past)
-  prove next_watch(was, past, 0, none).finds_sound(was, [])
+  prove watch_on(was, 0, absent).finds_sound(was, past)
+  prove next_watch(was, past, 0, none, absent).finds_sound(was, [])
   prove now.a.disk.blocks.size == was.a.disk.blocks.size
   prove every block in 0..was.a.disk.blocks.size {
-    watch_on(now, block).finds_sound(now, past + log)
+    watch_on(now, block, absent).finds_sound(now, past + log)
   } by {
-    prove watch_on(was, block).finds_sound(was, past)
-    prove next_watch(was, past, block, none).finds_sound(was, [])
+    prove watch_on(was, block, absent).finds_sound(was, past)
+    prove next_watch(was, past, block, none, absent).finds_sound(was, [])
     logs_join(past, log, block)
-    prove watch_on(now, block).world(now, past + log, :a)
-      == next_watch(was, past, block, none).world(now, log, :a)
+    prove watch_on(now, block, absent).world(now, past + log, :a)
+      == next_watch(was, past, block, none, absent).world(now, log, :a)
   }
 }
 
-pub proof fn the_past_may_be_dropped(cluster: Cluster, past: [Entry]) {
-  require is_sound(cluster, past)
-  claim is_sound(cluster, [])
+pub proof fn the_past_may_be_dropped(cluster: Cluster, past: [Entry], absent: Write?) {
+  require is_sound_without(cluster, past, absent)
+  claim is_sound_without(cluster, [], absent)
 
   prove every block in 0..cluster.a.disk.blocks.size {
-    watch_on(cluster, block).finds_sound(cluster, [])
+    watch_on(cluster, block, absent).finds_sound(cluster, [])
   } by {
-    prove watch_on(cluster, block).finds_sound(cluster, past)
-    world.promising_less_is_safe(watch_on(cluster, block).world(cluster, past, :a), 0)
+    prove watch_on(cluster, block, absent).finds_sound(cluster, past)
+    world.promising_less_is_safe(watch_on(cluster, block, absent).world(cluster, past, :a), 0)
   }
 }
 
@@ -110,11 +132,11 @@ pub spec fn has_faultless_link(cluster: Cluster) -> Bool {
 }
 
 // What soundness says of one block, from both sides.
-pub proof fn read_off(cluster: Cluster, past: [Entry], side: Side, block: Block) {
-  spec watch = watch_on(cluster, block)
+pub proof fn read_off(cluster: Cluster, past: [Entry], side: Side, block: Block, absent: Write?) {
+  spec watch = watch_on(cluster, block, absent)
   spec seen = watch.world(cluster, past, side)
 
-  require is_sound(cluster, past), block < cluster.a.disk.blocks.size
+  require is_sound_without(cluster, past, absent), block < cluster.a.disk.blocks.size
 
   claim watch.fits(cluster)
   claim seen.keeps_the_rules() and seen.flipped().keeps_the_rules()

@@ -29,6 +29,7 @@ pub spec data Watch {
   block: Block,
   acknowledged: Int,  // The newest write to that block that was acknowledged before the step.
   spared: Side?,      // A server with a foreign disk, which the step doesn't discard.
+  absent: Write?,     // A write that no primary has been given, and that the step doesn't give one.
 }
 
 pub spec fn newest_in(log: [Entry], block: Block) -> Int {
@@ -69,6 +70,7 @@ pub spec fn Watch.world(self, cluster: Cluster, log: [Entry], side: Side) -> Wor
     vote: if cluster.tiebreaker.vote is some(cast) { cast.number } else { -1 },
     made: cluster.writes_made,
     acknowledged: max(@acknowledged, newest_in(log, @block)),
+    absent: @absent,
   }
 }
 
@@ -136,6 +138,7 @@ pub spec fn Watch.finds_ready(
     :started => cluster.server(side).is_reset()
     :discard => @spared != side
     :write(write) => write.id == cluster.writes_made
+      and if cluster.server(side).role is :primary { @absent != write }
     else => true
   }
 }
@@ -148,8 +151,22 @@ pub spec fn stays_sound(
   earlier: [Entry],
   discarded: Side?,
 ) -> Bool {
+  stays_sound_with(now, log, was, earlier, discarded, none)
+}
+
+// The same, where a primary may have been given a write.
+pub spec fn stays_sound_with(
+  now: Cluster,
+  log: [Entry],
+  was: Cluster,
+  earlier: [Entry],
+  discarded: Side?,
+  accepted: Write?,
+) -> Bool {
   every watch: Watch {
-    if watch.finds_sound(was, earlier) and (discarded is none or discarded != watch.spared) {
+    if watch.finds_sound(was, earlier)
+        and (discarded is none or discarded != watch.spared)
+        and (accepted is none or accepted != watch.absent) {
       watch.finds_sound(now, log)
     }
   }

@@ -3,7 +3,7 @@
 // and the lemmas here show that nothing which may happen to a sound world makes it unsound.
 part generations, roles, votes, writes
 
-import ../volume { Content }
+import ../volume { Content, Write }
 import ./machine { Machine, Move }
 import ./mail { Mail, Value }
 
@@ -29,6 +29,7 @@ pub spec data World {
   vote: Int,          // The generation of the tiebreaker's last vote, or -1.
   made: Int,          // The newest write that a client has made.
   acknowledged: Int,  // The newest write to this block that was acknowledged, or 0.
+  absent: Write?,     // A write that no primary is ever given.
 }
 
 pub spec fn World.flipped(self) -> World { World { ..self, me: @peer, peer: @me } }
@@ -45,7 +46,9 @@ pub spec fn World.allows(self, move: Move, inbox: Mail) -> Bool {
     and inbox.is_possible()
     and @me.inbox == move.cause().mail().then(inbox)
     and if move is :use_backing { @me.line.backings.has(@me.machine.number) }
-    and if move is :accept(write) { write.block == @block and write.id > @made }
+    and if move is :accept(write) {
+      write.block == @block and write.id > @made and @absent != write
+    }
 }
 
 pub spec fn World.after(self, move: Move, inbox: Mail) -> World {
@@ -176,6 +179,7 @@ spec fn World.is_sound_for_me(self) -> Bool {
     and @keeps_marks()
     and @keeps_acknowledged()
     and @keeps_differences()
+    and @keeps_absence()
 }
 
 pub proof fn flip_is_safe(world: World) { claim world.flipped().is_sound() == world.is_sound() }
@@ -194,6 +198,7 @@ pub proof fn move_is_safe(world: World, move: Move, inbox: Mail) {
   move_keeps_marks(world, move, inbox)
   move_keeps_acknowledged(world, move, inbox)
   move_keeps_differences(world, move, inbox)
+  move_keeps_absence(world, move, inbox)
 }
 
 pub proof fn break_is_safe(world: World, later: World) {
@@ -232,6 +237,7 @@ pub spec fn World.may_drift_to(self, later: World) -> Bool {
   later.block == @block
     and later.made >= @made
     and later.acknowledged == @acknowledged
+    and later.absent == @absent
     and later.me.machine == @me.machine
     and later.peer.machine == @peer.machine
     and (rewired == self or @may_break_to(rewired))
@@ -290,6 +296,7 @@ pub spec fn World.keeps_the_rules(self) -> Bool {
   is_noted = me.is_marked or peer.is_marked or me.in_flight.size > 0 or peer.in_flight.size > 0
   (me.number >= 0 or peer.number >= 0)
     and if me.number >= peer.number { @rank(me.content) >= @acknowledged }
+    and if me.content is :written(write) { @absent != write }
     and if me.is_alone { me.number > peer.number }
     and if me.phase is :copying or peer.phase is :target { me.number >= peer.number }
     and if me.content != peer.content { is_noted or me.is_foreign or peer.is_foreign }

@@ -131,6 +131,18 @@ spec fn World.keeps_differences(self) -> Bool {
     }
 }
 
+// Writes are only passed on, so one that no primary was given is nowhere.
+spec fn World.keeps_absence(self) -> Bool {
+  write = @absent else return true
+  me = @me.machine
+  me.content != :written(write)
+    and not me.in_flight.has(write)
+    and not me.waiting.has(write)
+    and every value in @me.inbox.values {
+      value != :write(write) and value != :block(:written(write))
+    }
+}
+
 proof fn move_keeps_order(world: World, move: Move, inbox: Mail) {
   require world.is_sound(), world.allows(move, inbox)
   claim world.after(move, inbox).keeps_order() by { cases move }
@@ -159,4 +171,10 @@ proof fn move_keeps_differences(world: World, move: Move, inbox: Mail) {
   require world.is_sound(), world.allows(move, inbox)
   claim world.after(move, inbox).keeps_differences() by { cases move }
   claim world.after(move, inbox).flipped().keeps_differences() by { cases move }
+}
+
+proof fn move_keeps_absence(world: World, move: Move, inbox: Mail) {
+  require world.is_sound(), world.allows(move, inbox)
+  claim world.after(move, inbox).keeps_absence() by { cases move }
+  claim world.after(move, inbox).flipped().keeps_absence() by { cases move }
 }
