@@ -150,6 +150,5 @@ pub proof fn read_off(cluster: Cluster, past: [Entry], side: Side, block: Block,
   prove watch.finds_sound(cluster, past)
   sides_agree(watch, cluster, past, side)
   soundness_keeps_the_rules(seen)
-  world.flip_is_safe(seen)
   soundness_keeps_the_rules(seen.flipped())  // The rules hold for its peer too.
 }
