@@ -121,6 +121,26 @@ test "when both ask the tiebreaker at once, only the first is backed" {
   expect cluster.a.role == :secondary and cluster.b.role == :primary
 }
 
+test "if the vote's winner is outdated before using it, neither leads until they meet" {
+  var cluster = after("cut a b; hold; promote b; deliver b t; timeout b t")
+  tell(edit cluster, "heal a b; deliver b a; deliver a b 2; cut a b; release")
+  expect tell(edit cluster, "promote a; promote b") == [
+    "t: won't back a: its vote in generation g1a went to b",
+    "a: refuses promotion: the tiebreaker's vote went to its peer",
+    "b: refuses promotion: its disk is outdated",
+  ]
+  expect tell(edit cluster, "heal a b; promote a").has("a: becomes the primary")
+}
+
+test "a server that's promoted by a late consent acknowledges nothing" {
+  var cluster = after("hold; promote a; deliver a b; timeout b a; deliver a b")
+  tell(edit cluster, "promote b; deliver b t 2; deliver t b; write b 0 x")
+  expect tell(edit cluster, "deliver b a") == ["a: becomes the primary"]
+  expect tell(edit cluster, "write a 0 y; release")
+    .has("a: never acknowledges write 2 (block 0 = y)")
+  expect disks(cluster) == "x . . . . . / x . . . . ."
+}
+
 test "a server that is alone stops writing while it's without the tiebreaker" {
   var cluster = after("promote a; crash b; crash t")
   expect tell(edit cluster, "write a 0 x")
