@@ -6,7 +6,9 @@ Simulates one volume that's mirrored by two servers, `a` and `b`, with a diskles
     tmp/main --blocks 8 play stories/interrupted.txt # a script, from a file or standard input
     tmp/main random --seed 7 --steps 100             # random failures, and then repairs
 
-`--blocks`, `--region-size` and `--journal-size` shape the volume, and are 16, 4 and 2 by default. A volume has at most 10,000,000 blocks, and a full copy of that many takes over 3 GB. The lines that begin with `>` in any transcript are a script that replays it. The exit code is 0, or 1 if the audit saw a rule broken, 2 for a bad script or option, 3 if output was lost, 101 if one of the checks below failed, 102 if memory ran out, and 141 if the reader closed its pipe.
+`--blocks`, `--region-size` and `--journal-size` shape the volume, and are 16, 4 and 2 by default. A volume has at most 10,000,000 blocks, and a full copy of that many takes over 3 GB. A write takes time in proportion to the regions in the journal, and a promotion or a resynchronization in proportion to the whole volume, which the audit reads.
+
+To replay a transcript, play the lines that begin with `>`, without that sign, and with the same options for the volume. The exit code is 0, or 1 if the audit saw a rule broken, 2 for a bad script or option, 3 if the transcript couldn't be written, 101 if one of the checks below failed, 102 if memory ran out, and 141 if the reader closed its pipe.
 
 ## Scripts
 A run starts with the disks in sync and no primary. Each line has one command, and a word that begins with `#` starts a comment. The network settles after each command, unless it's held. stories/ has samples.
@@ -35,6 +37,7 @@ The machines' rules are in src/server.stet and its parts, src/tiebreaker.stet an
 ## What's proved, and what isn't
 **Proved of the three machines together,** after every step of any run, for any size of volume (src/rules.stet):
 - No acknowledged write is lost. There's always a disk in the newest generation, and each such disk holds every acknowledged write, or a later write to the same block.
+- No write is garbled or made up. Every write on a disk is one that a client gave to a primary, with the same number, block and text. So a rejected write is never stored.
 - The disks match after a copy. While both servers are in sync on an unbroken connection, their disks agree on every block that has no write in flight, and at most one of them is the primary.
 - The two servers are never both alone. Only a disk in the newest generation is alone, or is copied from.
 - Unless a disk is foreign, every block where the two differ is covered by a mark or a journal.
@@ -54,11 +57,12 @@ The machines' rules are in src/server.stet and its parts, src/tiebreaker.stet an
 
 **Checked at run time.** The proofs rely on a few checks, which end the run if they fail: that each message suits its receiver's state, that a peer answers writes in order, and that a history is in order. It's only tested that they never fail.
 
-An audit also watches every run, and shares none of the rules that it judges. It follows each decision, and reads both disks after a promotion or a resynchronization, before a discard or a swap, and at the end.
+An audit also watches every run, and shares none of the rules that it judges. It follows each decision, and reads both disks after a promotion or a resynchronization, before a discard or a swap, and at the end. It looks for an acknowledged write by its number, and leaves its text to the proof.
 
 **Only tested:**
-- That the disks are never both outdated or behind, so that one of them can always be promoted.
+- That there's always a disk that's neither outdated nor behind. That disk may still have to wait for its peer before it can lead (NOTES.md).
 - That a repaired cluster finishes its copy, and takes writes again.
+- That the transcript and the picture of the disks say what happened.
 - That the audit notices a broken rule, and that the command then says so and exits with 1.
 
 Tests apply the audit after every step of random runs, and to every order of events in a two-block cluster, with up to two failures, or one failure and two orders or writes to either block.
