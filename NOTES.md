@@ -1,13 +1,8 @@
 # Notes
 
 ## Open questions about the spec
-- **Does "diskless" mean that the tiebreaker forgets?** Taken as yes. After a restart it gives no new vote until it has heard from both servers.
-- **Who starts a failover?** Taken as an operator, by `promote`. A primary that loses its peer asks for backing by itself.
-- **Where is a disk "recorded as outdated"?** On the disk itself, once the tiebreaker or its peer has told it. A disk that hasn't been told yet can't carry on alone or be copied from. Its server can still be promoted by a consent that its peer sent earlier, but then acknowledges nothing. Ruling that out would take consents that expire, and so clocks.
-- **What may the operator do about unrelated histories?** Only discard the disk that came from another volume. Nothing forces a promotion or discards this volume's own disk, since either could lose acknowledged writes.
-- **May the tiebreaker take back a vote that wasn't used?** Taken as no. If the winner crashes, becomes outdated or has its disk swapped first, the other server can't lead until a copy begins or the tiebreaker restarts, even with the only current disk and the tiebreaker in reach. The alternative is to let the winner give its vote up.
-- **Should a script be able to lose the only current disk?** Taken as no, since no rules could survive that. So `swap` does nothing unless the other disk is current. The alternative is to play it, and report the writes as lost.
-- **How large may a volume be?** The spec gives no limit. Both disks are held in memory, so `--blocks` above 10,000,000 is refused as a bad option.
+- **What if an operator's `promote` meets a takeover that's under way?** On the same server, the takeover becomes the operator's promotion, and is granted or refused aloud. On the other server, it's two servers asking at once: with their link up both are refused, and the takeover is then tried again. The alternative is to let the operator win.
+- **May a server that returns lead, if nobody took over while it was away?** Taken as yes, by the same rules as any secondary. It only never displaces a primary that it or the tiebreaker can reach.
 
 ## Rules that must always hold
 1. A write that I was told is saved is never lost, unless a later write replaces it.
@@ -16,8 +11,21 @@
 4. The two servers never both carry on alone. A server writes only with its peer, or with the tiebreaker's backing.
 5. A write that a crash interrupts never leaves a difference between the disks that nobody knows about.
 6. When the disks' histories are unrelated, nothing is copied until an operator decides.
+7. While the primary and the tiebreaker stay up and connected, failures of the link between two servers that had settled in sync never move the lead by themselves.
+8. With failover on and the network settled, no server is left waiting that `promote` would make the primary, unless it was demoted.
+9. Once one of the client's writes is acknowledged, an earlier one of the client's never replaces it.
 
 ## Other rules that a user would notice
+- The tiebreaker forgets everything in a crash. After a restart it gives no new vote until it has heard from both servers.
+- A failover is started by an operator's `promote`, or by a server itself while failover is on. A primary that loses its peer asks for backing by itself.
+- A disk is recorded as outdated on the disk itself, once the tiebreaker or its peer has told it. A disk that hasn't been told yet can't carry on alone or be copied from. Its server can still be promoted by a consent that its peer sent earlier, but then acknowledges nothing.
+- With unrelated histories, an operator may only discard the disk that came from another volume. Nothing forces a promotion or discards this volume's own disk.
+- The tiebreaker never takes back a vote. If the winner crashes, becomes outdated or has its disk swapped before using it, the other server can't lead until a copy begins or the tiebreaker restarts.
+- `swap` does nothing unless the other disk is current.
+- `--blocks` above 10,000,000 is refused as a bad option.
+- The tiebreaker counts a server as connected from the news that their connection opened until the news that it closed. A report from an earlier connection doesn't clear the way for a takeover.
+- A `demote` that's refused doesn't keep a server from taking over, and a `promote` that's refused doesn't free one that was demoted.
+- The `failover on` that begins `random --failover` isn't one of its `--steps`.
 - A write that was never acknowledged may survive or be undone. Either way, both disks end up agreeing on it.
 - A primary with neither its peer nor backing holds its writes until it has one. If it learns that it was replaced, it steps down and never acknowledges them.
 - A server that's alone stops writing while it's without the tiebreaker.
@@ -28,4 +36,4 @@
 - Writes go on during a copy. A write waits if it needs a place in the journal and every region there has a write in flight, and later writes wait behind it.
 - A single block or metadata update is never torn, and a disk loses nothing in a crash.
 - `crash a after 2` may be given while a is down. It replaces any earlier count, and a crash or a swap calls it off.
-- A command that can't apply, such as a write to a server that's down, is reported in the transcript, and the run goes on. Repeating `hold` or `release` is silent. A malformed script isn't played at all.
+- A command that can't apply, such as a write to a server that's down, is reported in the transcript, and the run goes on. Repeating `hold`, `release` or `failover off` is silent. A malformed script isn't played at all.
