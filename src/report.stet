@@ -8,7 +8,8 @@ import ./volume { Side }
 
 const blocks_per_row = 16
 
-pub fn picture(cluster: Cluster) -> Text {
+// `unfinished` is how many writes the client has.
+pub fn picture(cluster: Cluster, unfinished: Size = 0) -> Text {
   var text = ""
   for side in Side.all {
     server = cluster.server(side)
@@ -16,7 +17,12 @@ pub fn picture(cluster: Cluster) -> Text {
     text.add("{side.name}: {state}; {metadata(server)}\n")
   }
 
-  text + "t: {tiebreaker_state(cluster)}\n" + network_lines(cluster) + block_rows(cluster)
+  text.add("t: {tiebreaker_state(cluster)}\n" + network_lines(cluster))
+  if unfinished > 0 {
+    text.add("client: {unfinished.with_noun("write", "writes")} waiting\n")
+  }
+
+  text + block_rows(cluster)
 }
 
 fn running(server: Server) -> Text {

@@ -1,9 +1,10 @@
 // Scripts, which have one command on each line. README.md lists the commands.
+import ./client { Change }
 import ./cluster { Step }
 import ./network { Node, Route }
 import ./volume { Block, Count, Geometry, Side }
 
-pub type Command = step(Step) | show
+pub type Command = step(Step) | submit(Change) | show
 
 pub table Problem | message: Str {
   not_utf8        | "the line isn't UTF-8"
@@ -39,6 +40,10 @@ fn parse_line(line: [u8], geometry: Geometry) -> Command? {
   match words[..comment] {
     [] => none
     ["show"] => :show
+    // `write a 3` is a write to a server, with a word missing.
+    ["write", block, value] if Node.from_name(block) is none => {
+      :submit(Change { block: parse_block(block, geometry), value: parse_value(value) })
+    }
     else => :step(parse_step(words[..comment], geometry))
   }
 }
@@ -98,7 +103,14 @@ fn parse_value(word: Str) -> Text {
 
 // The command as a script would have it.
 pub fn format(command: Command) -> Text {
-  :step(step) = command else return "show"
+  match command {
+    :step(step) => format_step(step)
+    :submit(change) => "write {change.block} {change.value}"
+    :show => "show"
+  }
+}
+
+fn format_step(step: Step) -> Text {
   match step {
     :promote(side) => "promote {side.name}"
     :demote(side) => "demote {side.name}"

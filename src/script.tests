@@ -5,10 +5,10 @@ test "blank lines, comments and spacing are ignored" {
 
 test "a command reads back as it was written" (command: Command) {
   // Generated text is seldom one word.
-  written = if command is :step(:write(side, block, _)) {
-    Command.step(:write(side, block, "café#1"))
-  } else {
-    command
+  written: Command = match command {
+    :step(:write(side, block, _)) => :step(:write(side, block, "café#1"))
+    :submit(change) => :submit(Change { ..change, value: "café#1" })
+    else => command
   }
 
   expect parse(format(written), Geometry { blocks: Int.max_value() }) == [written]
@@ -31,6 +31,10 @@ test problem_in {
   "write a -1 x"                     => :not_a_block
   "write a 0 ."                      => :bad_value
   "write a 0 \u{1b}[2J"              => :bad_value
+  "write 15 a"                       => none
+  "write 16 x"                       => :not_a_block
+  "write 0 ?"                        => :bad_value
+  "write a 3"                        => :unknown_command
   "cut a a"                          => :same_machine
 }
 

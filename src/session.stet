@@ -1,5 +1,6 @@
-// One run of the command: a cluster, its audit, and the transcript of what happens to it.
+// One run of the command: a cluster, its client, its audit, and the transcript of what happens.
 import ./audit { Audit, Breach }
+import ./client { Client }
 import ./cluster { Cluster, Step }
 import ./decisions { Entry }
 import ./model/watch
@@ -9,6 +10,7 @@ import ./volume { Geometry, Side, Write }
 
 pub type Session {
   pub readonly cluster: Cluster,
+  pub readonly client: Client = Client.new(),
   audit: Audit = Audit.new(),
   // The first rule that the audit saw broken, which would be a bug in this program.
   pub readonly breach: Breach? = none,
@@ -30,11 +32,22 @@ pub fn Session.new(geometry: Geometry) -> Session { Session { cluster: Cluster.n
 
 // Returns this command's part of the transcript.
 pub fn Session.run(edit self, command: Command) -> Text {
-  "> {script.format(command)}\n" + match command {
-    :show => report.picture(@cluster)
-    :step(step) => @play(step)
+  var text = "> {script.format(command)}\n"
+  match command {
+    :step(step) => text.add(@play(step))
+    :submit(change) => @client.submit(change)
+    :show => text.add(@picture())
   }
+
+  while @client.send(@cluster) is some(sending) {
+    text.add("  {sending}\n")
+    text.add(@play(:write(sending.side, sending.write.block, sending.write.value)))
+  }
+
+  text
 }
+
+fn Session.picture(self) -> Text { report.picture(@cluster, @client.unfinished.size) }
 
 fn Session.play(edit self, step: Step) -> Text {
   claim last Cluster.play returned decided and @past == old @past + decided
@@ -66,6 +79,7 @@ fn Session.play(edit self, step: Step) -> Text {
   var text = ""
   for entry in log {
     text.add("  {entry}\n")
+    @client.observe(entry)
     @audit.observe(step, entry) catch breach { @record(breach) }
   }
 
@@ -86,7 +100,7 @@ fn Session.record(edit self, breach: Breach) {
 // Returns the end of the transcript.
 pub fn Session.finish(edit self) -> Text {
   @inspect()
-  "\n{report.picture(@cluster)}audit: {@verdict()}\n"
+  "\n{@picture()}audit: {@verdict()}\n"
 }
 
 fn Session.verdict(self) -> Text {

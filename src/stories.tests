@@ -3,12 +3,17 @@ import json { Json }
 import ./audit { Audit }
 import ./chaos
 import ./cluster { Cluster, Step }
-import ./script
+import ./script { Command }
+import ./session { Session }
 import ./volume { Geometry }
 
 // Reads commands that are separated by semicolons.
+pub fn commands_in(commands: Str, geometry: Geometry) -> List<Command> {
+  script.parse(commands.replace(";", "\n"), geometry)
+}
+
 pub fn steps_in(commands: Str, geometry: Geometry) -> List<Step> {
-  script.parse(commands.replace(";", "\n"), geometry).filter_map(command => {
+  commands_in(commands, geometry).filter_map(command => {
     if command is :step(step) { step } else { none }
   })
 }
@@ -23,9 +28,11 @@ pub fn tell(edit cluster: Cluster, commands: Str) -> ignorable List<Text> {
   lines
 }
 
+const three_regions = Geometry { blocks: 6, region_size: 2, journal_size: 2 }
+
 // A cluster of three regions of two blocks, after these commands.
 pub fn after(commands: Str) -> Cluster {
-  var cluster = Cluster.new(Geometry { blocks: 6, region_size: 2, journal_size: 2 })
+  var cluster = Cluster.new(three_regions)
   tell(edit cluster, commands)
   cluster
 }
@@ -34,6 +41,18 @@ pub fn after(commands: Str) -> Cluster {
 pub fn decided(background: Str, commands: Str) -> List<Text> {
   var cluster = after(background)
   tell(edit cluster, commands)
+}
+
+// The same for a whole session, which has a client and can `show`.
+pub fn printed(background: Str, commands: Str) -> List<Text> {
+  var session = Session.new(three_regions), lines = List<Text>()
+  for command in commands_in(background, three_regions) { _ = session.run(command) }
+  for command in commands_in(commands, three_regions) {
+    text = session.run(command)
+    for line in text.lines()[1..] { lines.push(line.trim()) }
+  }
+
+  lines
 }
 
 // Both disks, as in ". x . . . . / . . . . . .".
