@@ -305,8 +305,8 @@ fn Cluster.run_tiebreaker(edit self, sender: Side, packet: Packet<Message>, edit
 
   var rulings = List<Ruling>()
   match packet {
-    :opened => {}
-    :closed => @tiebreaker.lose(sender)
+    :opened => @tiebreaker.meet(sender)
+    :closed => rulings = @tiebreaker.lose(sender)
     :message(:status(status)) => rulings = @tiebreaker.hear(sender, status)
     :message(_) => panic("the tiebreaker is only sent a status")
   }

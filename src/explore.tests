@@ -125,12 +125,12 @@ fn explore(opening: Str, budget: Budget) -> Reach {
 }
 
 test "the rules hold through any two failures" {
-  set_time_limit(300s)
+  set_time_limit(1200s)
   expect explore("promote a", Budget { failures: 2, orders: 0 }).states > 100_000
 }
 
 test "the rules hold through any failure and any two orders" {
-  set_time_limit(300s)
+  set_time_limit(1200s)
   reach = explore("promote a", Budget { failures: 1, orders: 2 })
   expect reach.states > 50_000 and reach.waiting_for_journal > 0
 }
@@ -138,27 +138,27 @@ test "the rules hold through any failure and any two orders" {
 const one_more = Budget { failures: 1, orders: 1 }
 
 test "the rules hold through any failure and order, after a cut during a write" {
-  set_time_limit(300s)
+  set_time_limit(1200s)
   expect explore("promote a; hold; write a 0 x; cut a b", one_more).states > 10_000
 }
 
 test "the rules hold through any failure and order, after the primary crashes during a write" {
-  set_time_limit(300s)
+  set_time_limit(1200s)
   expect explore("promote b; write b 1 x; hold; write b 0 y; crash b", one_more).states > 10_000
 }
 
 test "the rules hold through any failure and order, after a server has written alone" {
-  set_time_limit(300s)
+  set_time_limit(1200s)
   expect explore("promote b; crash a; write b 1 x", one_more).states > 10_000
 }
 
 test "the rules hold through any failure and order, after a disk is swapped" {
-  set_time_limit(300s)
+  set_time_limit(1200s)
   expect explore("promote a; write a 1 x; crash b; swap b", one_more).states > 10_000
 }
 
 test "the rules hold through any failure and order, while a write waits for the journal" {
-  set_time_limit(300s)
+  set_time_limit(1200s)
   reach = explore("promote a; hold; write a 0 x; write a 1 y", one_more)
   expect reach.states > 10_000 and reach.waiting_for_journal > 100
 }

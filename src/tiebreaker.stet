@@ -8,8 +8,9 @@ import ./history { Generation }
 import ./volume { Side }
 
 // What a server wants to hear. One that's working with its peer wants nothing, and one that's on
-// standby only wants the news that it's outdated.
-pub type Request = nothing | news | backing
+// standby only wants the news that it's outdated. With failover on, it asks for a takeover instead,
+// and that request stands, without a refusal, until it can be backed.
+pub type Request = nothing | news | takeover | backing
 
 // A server reports this whenever it changes. It has no generation if its disk is blank or foreign.
 pub data Status { generation: Generation?, is_alone: Bool, request: Request }
@@ -17,15 +18,27 @@ pub data Status { generation: Generation?, is_alone: Bool, request: Request }
 pub type Verdict = backed | outdated | vote_taken | unsure
 
 // A verdict only applies while the server is still in `generation`.
-pub data Ruling { side: Side, generation: Generation, verdict: Verdict }
+pub data Ruling {
+  side: Side,
+  generation: Generation,
+  verdict: Verdict,
+  is_takeover: Bool = false,  // It backs a secondary, which may then take the lead by itself.
+}
 
 pub data Vote { number: Size, side: Side }
+
+// A server that's taking over is connected, and has been backed for that since its last report.
+pub type Contact = lost | connected | taking_over
 
 pub type Tiebreaker {
   pub readonly a: Status? = none,
   pub readonly b: Status? = none,
   pub readonly vote: Vote? = none,
+  contacts: [Contact; 2] = [Contact.lost; 2],
 }
+  // Only a server that's connected has a request.
+  claim if @contacts[0] is :lost { @a?.request is none | some(:nothing) }
+  claim if @contacts[1] is :lost { @b?.request is none | some(:nothing) }
 
 pub Tiebreaker is Json
 
@@ -36,7 +49,16 @@ pub fn Tiebreaker.status(self, side: Side) -> Status? {
 }
 
 fn Tiebreaker.set_status(edit self, side: Side, status: Status) {
+  proved require @contact(side) is not :lost or status.request is :nothing
+
   if side is :a { @a = status } else { @b = status }
+}
+
+pub fn Tiebreaker.contact(self, side: Side) -> Contact { @contacts[Int(side)] }
+
+// Whether this server is in reach and may be leading, so that its peer mustn't take over.
+fn Tiebreaker.blocks_takeover(self, side: Side) -> Bool {
+  @contact(side) is not :lost and @status(side)?.request is not some(:news | :takeover)
 }
 
 // What it has to say to this server now, if anything.
@@ -56,15 +78,28 @@ pub fn Tiebreaker.ruling(self, side: Side) -> Ruling? {
     if @status(side.other())?.generation is some(other) { other.number <= ruling.generation.number }
   }
 
+  // No takeover is backed while the other server is connected, unless that one is on standby.
+  claim if result is some(ruling) {
+    ruling.is_takeover == (ruling.verdict is :backed and @status(side)?.request == :takeover)
+  }
+
+  claim if result is some(ruling) and ruling.is_takeover and @contact(side.other()) is not :lost {
+    @status(side.other())?.request is some(:news | :takeover)
+  }
+
   status = try @status(side)
   generation = try status.generation
   if status.request is :nothing { return none }
 
+  is_entitled = status.is_alone or @vote == Vote { number: generation.number, side }
   verdict: Verdict = if @is_behind(side, generation) {
     :outdated
   } else if status.request is :news {
     return none
-  } else if status.is_alone or @vote == Vote { number: generation.number, side } {
+  } else if status.request is :takeover {
+    if not is_entitled or @blocks_takeover(side.other()) { return none }
+    return Ruling { side, generation, verdict: :backed, is_takeover: true }
+  } else if is_entitled {
     :backed
   } else if @status(side.other()) is none {
     :unsure
@@ -106,15 +141,43 @@ pub fn Tiebreaker.hear(edit self, side: Side, status: Status) -> List<Ruling> {
   // It sends only what `ruling` allows.
   claim every sent in result { @ruling(sent.side) == sent }
 
-  earlier = @ruling(side.other())
+  was = copy self
+  @meet(side)
   @set_status(side, status)
   @offer_vote(side.other())
   @offer_vote(side)
 
   var rulings = List<Ruling>()
-  if @ruling(side) is some(answer) { rulings.push(answer) }
-  if @ruling(side.other()) is some(change) and change != earlier { rulings.push(change) }
+  if @ruling(side) is some(answer) and not was.has_answered(status, answer) {
+    @announce(answer, edit rulings)
+  }
+
+  if @change_for(side.other(), was) is some(change) { @announce(change, edit rulings) }
   rulings
+}
+
+// A report that only begins or ends a request for a takeover doesn't get the same answer again.
+fn Tiebreaker.has_answered(self, status: Status, answer: Ruling) -> Bool {
+  last = @status(answer.side) else return false
+  match (last.request, status.request) {
+    (:news, :takeover) | (:takeover, :news) => @ruling(answer.side) == answer
+    (:takeover, :backing) if @contact(answer.side) is :taking_over => {
+      answer.verdict is :backed and last.generation == status.generation
+    }
+    else => false
+  }
+}
+
+// What it has to say to a server that has made no new report.
+fn Tiebreaker.change_for(self, side: Side, was: Tiebreaker) -> Ruling? {
+  ruling = try @ruling(side)
+  is_repeat = was.ruling(side) == ruling or (ruling.is_takeover and @contact(side) is :taking_over)
+  if is_repeat { none } else { ruling }
+}
+
+fn Tiebreaker.announce(edit self, ruling: Ruling, edit rulings: List<Ruling>) {
+  if ruling.is_takeover { @contacts[Int(ruling.side)] = :taking_over }
+  rulings.push(ruling)
 }
 
 // A new vote is for a later generation, and never goes to a server that's known to be behind.
@@ -128,15 +191,33 @@ pub spec fn Tiebreaker.may_have_voted_since(self, was: Tiebreaker) -> Bool {
 fn Tiebreaker.offer_vote(edit self, side: Side) {
   status = @status(side) else return
   generation = status.generation else return
-  if status.request is not :backing or status.is_alone { return }
+  if status.request is :nothing | :news or status.is_alone { return }
+  if status.request is :takeover and @blocks_takeover(side.other()) { return }
   if @status(side.other()) is none or @is_behind(side, generation) { return }
   if @vote is some(cast) and cast.number >= generation.number { return }
   @vote = Vote { number: generation.number, side }
 }
 
-// It remembers what the server last reported, but drops its request.
-pub fn Tiebreaker.lose(edit self, side: Side) {
-  claim @vote == old @vote
+pub fn Tiebreaker.meet(edit self, side: Side) { @contacts[Int(side)] = :connected }
 
+// It remembers what the server last reported, but drops its request. Returns the ruling to send, if
+// that lets the other server take over.
+pub fn Tiebreaker.lose(edit self, side: Side) -> List<Ruling> {
+  // It only votes for a takeover that was waiting.
+  claim if @vote != old @vote {
+    @may_have_voted_since(old self)
+      and @vote?.side == side.other()
+      and @status(side.other())?.request == :takeover
+  }
+
+  claim every sent in result { @ruling(sent.side) == sent }
+
+  was = copy self
   if @status(side) is some(status) { @set_status(side, Status { ..status, request: :nothing }) }
+  @contacts[Int(side)] = :lost
+  if @status(side.other())?.request == :takeover { @offer_vote(side.other()) }
+
+  var rulings = List<Ruling>()
+  if @change_for(side.other(), was) is some(change) { @announce(change, edit rulings) }
+  rulings
 }

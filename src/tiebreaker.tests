@@ -6,7 +6,10 @@ fn Tiebreaker.tell(
   is_alone: Bool = false,
 ) -> ignorable Text {
   generation = Generation { volume: :ours, number, author: :a }
-  rulings = @hear(side, Status { generation, is_alone, request })
+  verdicts(@hear(side, Status { generation, is_alone, request }))
+}
+
+fn verdicts(rulings: [Ruling]) -> Text {
   rulings.map(ruling => "{ruling.side.name} {ruling.verdict.name}").join(", ")
 }
 
@@ -20,7 +23,7 @@ fn knowing_both() -> Tiebreaker {
 test "the first to ask gets the vote, and keeps it when it's out of touch" {
   var tiebreaker = knowing_both()
   expect tiebreaker.tell(:b, 1, :backing) == "b backed"
-  tiebreaker.lose(:b)
+  expect tiebreaker.lose(:b) == []
   expect tiebreaker.tell(:a, 1, :backing) == "a vote_taken"
   expect tiebreaker.tell(:b, 1, :backing) == "b backed"
 }
@@ -50,11 +53,59 @@ test "after a restart it waits for both servers before it votes" {
 test "a request that was dropped gets no vote" {
   var tiebreaker = Tiebreaker.new()
   tiebreaker.tell(:a, 1, :backing)
-  tiebreaker.lose(:a)
+  expect tiebreaker.lose(:a) == []
   expect tiebreaker.tell(:b, 1, :backing) == "b backed"
 }
 
 test "after a restart it backs a server that was alone already" {
   var tiebreaker = Tiebreaker.new()
   expect tiebreaker.tell(:a, 2, :backing, is_alone: true) == "a backed"
+}
+
+test "a takeover waits silently until the other server is lost, or is on standby" {
+  var tiebreaker = knowing_both()
+  expect tiebreaker.tell(:b, 1, :takeover) == "" and tiebreaker.vote is none
+  if each(true, false) {
+    expect verdicts(tiebreaker.lose(:a)) == "b backed"
+  } else {
+    expect tiebreaker.tell(:a, 1, each(Request.news, Request.takeover)) == "b backed"
+  }
+}
+
+test "a primary gets the vote though a takeover was asked for first" {
+  var tiebreaker = knowing_both()
+  tiebreaker.tell(:b, 1, :takeover)
+  expect tiebreaker.tell(:a, 1, :backing) == "a backed"
+  expect tiebreaker.lose(:a) == []
+}
+
+test "a server that has connected again blocks a takeover until it reports" {
+  var tiebreaker = knowing_both()
+  tiebreaker.tell(:a, 1, :news)
+  _ = tiebreaker.lose(:a)
+  tiebreaker.meet(:a)
+  is_alone = each(false, true)
+  expect tiebreaker.tell(:b, if is_alone { 2 } else { 1 }, :takeover, is_alone) == ""
+  expect tiebreaker.tell(:a, 1, :news).ends_with("b backed")
+}
+
+test "after a restart a takeover waits silently until both servers have reported" {
+  var tiebreaker = Tiebreaker.new()
+  expect tiebreaker.tell(:b, 1, :takeover) == ""
+  expect tiebreaker.tell(:a, 1, :takeover) == "b backed"
+}
+
+test "a takeover is backed once, though the other server comes and goes" {
+  var tiebreaker = Tiebreaker.new()
+  expect tiebreaker.tell(:b, 2, :takeover, is_alone: true) == "b backed"
+  tiebreaker.meet(:a)
+  expect tiebreaker.lose(:a) == []
+  expect tiebreaker.tell(:b, 2, :backing, is_alone: true) == ""
+}
+
+test "a server that would take over is told once that it's outdated" {
+  var tiebreaker = knowing_both()
+  tiebreaker.tell(:b, 1, :takeover)
+  expect tiebreaker.tell(:a, 2, :backing, is_alone: true) == "a backed, b outdated"
+  expect tiebreaker.tell(:b, 1, :news) == "" and tiebreaker.tell(:b, 1, :takeover) == ""
 }
