@@ -58,7 +58,9 @@ fn Audit.observe_server(edit self, side: Side, decision: Decision) {
       if @backed_in[Int(side)] != generation.number - 1 { fail Breach.not_backed }
       standing = :alone
     }
-    :promoted | :copying(_) => if standing is :outdated | :foreign { fail Breach.outdated_used }
+    :promoted | :took_over | :copying(_) => {
+      if standing is :outdated | :foreign { fail Breach.outdated_used }
+    }
     :copied(_, _) => if standing is :foreign { fail Breach.unrelated_copied }
     :outdated => if standing is not :foreign { standing = :outdated }
     :discarded => standing = :outdated

@@ -31,7 +31,7 @@ test "it notices a lost write, but allows a later one" {
 
 test "it notices an outdated or foreign disk in use" {
   unfit = each(Decision.outdated, Decision.swapped)
-  use = each(Decision.promoted, Decision.copying([]), Decision.went_alone(g2))
+  use = each(Decision.promoted, Decision.took_over, Decision.copying([]), Decision.went_alone(g2))
   expect hearing([backing(:a), (:a, unfit), (:a, use)]) fails :outdated_used
 }
 

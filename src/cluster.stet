@@ -15,6 +15,7 @@ import ./volume { Block, Count, Geometry, Side, Write, WriteNumber }
 pub type Step =
   | promote(Side)
   | demote(Side)
+  | failover(is_on: Bool)
   | write(Side, Block, value: Text)
   | crash(Node)
   | crash_after(Side, updates: Count)
@@ -109,6 +110,7 @@ fn Cluster.begin(edit self, step: Step, edit log: List<Entry>) {
   match step {
     :promote(side) => @order(side, :promote, edit log)
     :demote(side) => @order(side, :demote, edit log)
+    :failover(is_on) => for side in Side.all { @set_failover(side, is_on, edit log) }
     :write(side, block, value) => @write(side, block, value, edit log)
     :crash(node) => if @check_running(node, edit log) { @crash(node, :crashed, edit log) }
     :crash_after(side, updates) => @server(side).fail_power_after(updates)
@@ -163,6 +165,11 @@ fn Cluster.write(edit self, side: Side, block: Block, value: Text, edit log: Lis
   write = Write { id: @writes_made, block, value }
   proof watch.write_is_expected(self, old self, log, side, write)
   @order(side, :write(write), edit log)
+}
+
+fn Cluster.set_failover(edit self, side: Side, is_on: Bool, edit log: List<Entry>) {
+  @server(side).set_failover(is_on)
+  if @network.is_running(node_of(side)) { @run(side, :failover_set, edit log) }
 }
 
 fn Cluster.order(edit self, side: Side, input: Input, edit log: List<Entry>) {
@@ -223,7 +230,7 @@ fn Cluster.swap(edit self, side: Side, edit log: List<Entry>) {
   log.push(Entry { node, decision: :swapped })
   @network.lose_sent(node)
   disk = Disk.foreign(@a.disk.geometry)
-  @server(side) = Server.new(side, disk)
+  @server(side) = Server.new(side, disk, @server(side).has_failover)
   proof watch.swap_is_sound(self, log, old self, old log, side)
 }
 

@@ -23,6 +23,7 @@ pub type Decision =
   | copied(Block, Content)
   | resynchronized(Generation)
   | promoted
+  | took_over
   | stepped_down
   | refused(Order, Refusal)
   | rejected(Write)
@@ -97,6 +98,7 @@ fn describe(decision: Decision) -> Text {
     :copied(block, content) => "receives block {block} = {content}"
     :resynchronized(generation) => "is in sync, in generation {generation}"
     :promoted => "becomes the primary"
+    :took_over => "becomes the primary by itself"
     :stepped_down => "steps down"
     :refused(order, refusal) => "refuses {order.name}: {refusal.text}"
     :rejected(write) => "rejects {write}: it isn't the primary"

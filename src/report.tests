@@ -56,3 +56,14 @@ test "it shows which way a copy goes" {
     "b: secondary, target of a copy; no history; outdated; marked blocks 0-5",
   ]
 }
+
+test "it shows that failover is on, and the client's writes, just above the blocks" {
+  expect picture(after("crash a; crash b; cut a t; failover on"), 2).lines()[3..7] == [
+    "network: a-t is cut",
+    "failover: on",
+    "client: 2 writes waiting",
+    "block  0  1  2  3  4  5",
+  ]
+  expect picture(after("crash a; crash b; failover on; failover off"))
+    == picture(after("crash a; crash b"))
+}

@@ -52,6 +52,8 @@ fn parse_step(words: [Str], geometry: Geometry) -> Step {
   match words {
     ["promote", name] => :promote(parse_side(name))
     ["demote", name] => :demote(parse_side(name))
+    ["failover", "on"] => :failover(true)
+    ["failover", "off"] => :failover(false)
     ["write", name, block, value] => {
       :write(parse_side(name), parse_block(block, geometry), parse_value(value))
     }
@@ -114,6 +116,8 @@ fn format_step(step: Step) -> Text {
   match step {
     :promote(side) => "promote {side.name}"
     :demote(side) => "demote {side.name}"
+    :failover(true) => "failover on"
+    :failover(false) => "failover off"
     :write(side, block, value) => "write {side.name} {block} {value}"
     :crash(node) => "crash {node.name}"
     :crash_after(side, updates) => "crash {side.name} after {updates}"

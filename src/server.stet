@@ -2,7 +2,8 @@
 // own disk, and leaves its messages and decisions in an outbox. No rule depends on a clock.
 //
 // The power can fail after any disk update, which ends the call with a PowerCut.
-part server/backing, server/modeled, server/promises, server/resync, server/roles, server/writes
+part server/backing, server/failover, server/resync, server/roles, server/writes
+part server/modeled, server/promises
 
 import json { Json }
 import ./decisions { Decision, Delay, Refusal }
@@ -36,6 +37,7 @@ pub fn Link.can_mirror(self) -> Bool { self is :source(_) | :copying(_) | :in_sy
 pub type Server {
   pub readonly side: Side,
   pub readonly disk: Disk,
+  pub readonly has_failover: Bool,
   pub readonly role: Role = :secondary,
   pub readonly link: Link = :apart,
   has_tiebreaker: Bool = false,
@@ -46,6 +48,8 @@ pub type Server {
   pub readonly in_flight: Flight = Flight.new(),
   // Writes that are next in line, oldest first.
   pub readonly waiting: Deque<Write> = Deque(),
+  // An operator made it step down, so it takes no lead by itself.
+  pub readonly is_demoted: Bool = false,
 }
   // A server whose disk is outdated is never the primary, and never the source of a copy.
   claim if @disk.is_outdated { @role is :secondary and not @link.can_mirror() }
@@ -81,6 +85,7 @@ pub type Input =
   | promote
   | demote
   | discard
+  | failover_set
   | write(Write)
 
 pub data Outbox {
@@ -110,11 +115,13 @@ fn Outbox.decide(edit self, take decision: Decision) {
   @decisions.push(decision)
 }
 
-pub fn Server.new(side: Side, take disk: Disk) -> Server { Server { side, disk } }
+pub fn Server.new(side: Side, take disk: Disk, has_failover: Bool = false) -> Server {
+  Server { side, disk, has_failover }
+}
 
 pub fn Server.fail_power_after(edit self, updates: Count) { @disk.fail_power_after(updates) }
 
-// Forgets everything but the disk.
+// Forgets everything but the disk and its setting.
 pub fn Server.crash(edit self, edit out: Outbox) {
   claim @is_reset() and @disk.geometry == old @disk.geometry
   claim every block: Block { at_rest(@disk, block) == at_rest(old @disk, block) }
@@ -125,7 +132,7 @@ pub fn Server.crash(edit self, edit out: Outbox) {
 
   @abandon_writes(edit out)
   @disk.fail_power_after(none)
-  self = Server.new(@side, @disk)
+  self = Server.new(@side, @disk, @has_failover)
 }
 
 pub fn Server.handle(edit self, input: Input, edit out: Outbox) {
@@ -195,6 +202,7 @@ fn Server.react(edit self, input: Input, edit out: Outbox) {
     :promote => @promote(edit out)
     :demote => @demote(edit out)
     :discard => @discard(edit out)
+    :failover_set => {}
     :write(write) => @accept_write(write, edit out)
   }
 }

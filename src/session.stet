@@ -83,7 +83,7 @@ fn Session.play(edit self, step: Step) -> Text {
     @audit.observe(step, entry) catch breach { @record(breach) }
   }
 
-  if log.any(entry => entry.decision is :resynchronized(_) | :promoted) { @inspect() }
+  if log.any(entry => entry.decision is :resynchronized(_) | :promoted | :took_over) { @inspect() }
   text
 }
 

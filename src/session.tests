@@ -20,7 +20,7 @@ fn Session.tell(edit self, commands: Str) {
 
 test "the disks are inspected after a promotion, and after a resynchronization" {
   var session = missing_a_write()
-  session.tell(each("promote a", "timeout a b"))
+  session.tell(each("promote a", "crash a; failover on", "timeout a b"))
   expect session.breach == :write_lost
 }
 

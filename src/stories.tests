@@ -91,6 +91,8 @@ pub fn Watched.expect_recovery(edit self) {
   expect @cluster.a.disk.blocks == @cluster.b.disk.blocks
   expect @cluster.a.role == :secondary or @cluster.b.role == :secondary
 
+  @play(:failover(false))
+
   // A crash also calls off any power cut that's still to come.
   for step in [Step.crash(:a), :crash(:b), :restart(:a), :restart(:b), :promote(:b)] { @play(step) }
   earlier = @audit.acknowledged

@@ -6,6 +6,8 @@ fn Server.is_without_peer(self) -> Bool { @link is :apart | :stopped(_) }
 fn Server.status(self) -> Status {
   request: Request = if not @is_without_peer() {
     :nothing
+  } else if @wants_lead() {
+    :takeover
   } else if @role is :secondary {
     :news
   } else {
@@ -35,7 +37,7 @@ fn Server.lose_tiebreaker(edit self, edit out: Outbox) {
 fn Server.hear_ruling(edit self, ruling: Ruling, edit out: Outbox) {
   if not @is_without_peer() or @disk.generation() != ruling.generation { return }
   match ruling.verdict {
-    :backed => @use_backing(edit out)
+    :backed => if @can_use(ruling) { @use_backing(edit out) }
     :outdated => {
       @end_candidacy(:outdated, edit out)
       @outdate(edit out)
@@ -48,16 +50,20 @@ fn Server.hear_ruling(edit self, ruling: Ruling, edit out: Outbox) {
   }
 }
 
+// A takeover that's backed goes ahead even if failover is off by now, or its vote would be wasted.
+fn Server.can_use(self, backing: Ruling) -> Bool {
+  @role is not :secondary or (backing.is_takeover and @may_take_over())
+}
+
 // The new generation is on disk before any write that the peer won't have.
 fn Server.use_backing(edit self, edit out: Outbox) {
-  proved require @is_without_peer() and not @disk.is_foreign()
+  proved require @is_without_peer() and not @disk.is_foreign() and not @disk.is_outdated
 
-  if @role is :secondary { return }
   if not @disk.is_alone {
     out.decide(:went_alone(@disk.next_generation(@side)))
     @disk.begin_alone(@side)
   }
 
-  if @role is :candidate { @take_lead(edit out) }
+  if @role is not :primary { @take_lead(edit out) }
   @is_backed = true
 }

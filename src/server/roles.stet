@@ -30,8 +30,9 @@ fn Server.answer_candidate(self, edit out: Outbox) {
 fn Server.take_lead(edit self, edit out: Outbox) {
   proved require not @disk.is_outdated and @link is not :target
 
-  out.decide(:promoted)
+  out.decide(if @role is :secondary { :took_over } else { :promoted })
   @role = :primary
+  @is_demoted = false
 }
 
 fn Server.end_candidacy(edit self, refusal: Refusal, edit out: Outbox) {
@@ -49,6 +50,7 @@ fn Server.demotion_refusal(self) -> Refusal? {
 
 fn Server.demote(edit self, edit out: Outbox) {
   if @demotion_refusal() is some(refusal) { return out.decide(:refused(:demotion, refusal)) }
+  @is_demoted = true
   @step_down(edit out)
 }
 
