@@ -87,3 +87,57 @@ test "an operator's promotion of a server that's waiting goes as it does without
   expect decided("{led_by_a}; {trouble}", "promote b; deliver b t; release")
     == decided("promote a; {trouble}", "promote b; deliver b t; release")
 }
+
+const a_by_itself = "a: becomes the primary by itself"
+const b_by_itself = "b: becomes the primary by itself"
+
+test "a takes the lead with b's consent, if they're in sync and neither leads" {
+  expect decided(each("", "crash t", "promote b; demote b", "promote a; demote a"), "failover on")
+    == [a_by_itself]
+  expect decided("hold", "failover on; deliver a b") == []
+  expect decided("hold; failover on; deliver a b", "deliver b a") == [a_by_itself]
+}
+
+test "a server that returns doesn't take the lead back, or even ask for it" {
+  cluster = after("failover on; crash a; restart a; hold; failover on")
+  expect cluster.a.role == :secondary and cluster.b.role == :primary and cluster.network.is_quiet()
+}
+
+test "the peer of a demoted server takes over, at once or when they next meet" {
+  expect decided("failover on", "demote a") == ["a: steps down", b_by_itself]
+  expect decided("promote b; failover on", "demote b") == ["b: steps down", a_by_itself]
+  expect decided("failover on; cut a b; demote a", "heal a b").last() == b_by_itself
+}
+
+test "with both demoted, nobody leads until one is freed" {
+  both = "failover on; demote a; demote b"
+  expect not decided(both, "timeout a b").any(line => line.contains("becomes"))
+  expect decided(both, "failover on") == [a_by_itself]
+  expect decided(both, "crash b; restart b").last() == b_by_itself
+  expect decided(both, "promote b") == ["b: becomes the primary"]
+}
+
+test "a demoted server that was promoted again may take over later" {
+  replaced = "failover on; demote a; demote b; promote a; cut a t; cut a b; promote b"
+  expect decided("{replaced}; heal a b; heal a t", "crash b").has(a_by_itself)
+}
+
+test "if both volunteer at once, a asks again" {
+  expect decided("failover on; hold; demote a; failover on", "release") == [a_by_itself]
+}
+
+test "promoting a volunteer makes its request the operator's" {
+  expect decided("hold; failover on", "promote a; release") == ["a: becomes the primary"]
+}
+
+test "a promotion that crosses a takeover is refused, and the takeover is tried again" {
+  refusal = "refuses promotion: its peer is the primary, or is asking to be"
+  expect decided("hold; failover on", "promote b; release") == ["b: {refusal}", a_by_itself]
+  expect decided("failover on; hold; demote a", "promote a; release")
+    == ["a: {refusal}", b_by_itself]
+}
+
+test "turning failover on doesn't disturb a promotion that has its consent" {
+  asked = "failover on; demote a; demote b; hold; promote b; deliver b a"
+  expect decided(asked, "failover on; release") == ["b: becomes the primary"]
+}

@@ -3,6 +3,9 @@ import ./history { History, Summary }
 import ./tiebreaker { Ruling, Status }
 import ./volume { Block, Content, Write }
 
+// Whether a server is the primary, would take the lead by itself, or has been demoted.
+pub type Stance = leading | willing | declining
+
 pub type PeerMessage =
   | hello(Summary)
   | ready(marks: List<Block>)  // The target has recorded that it's outdated, and wants these too.
@@ -12,6 +15,7 @@ pub type PeerMessage =
   | may_i_lead
   | consent
   | veto
+  | stance(Stance)
   | write(Write)
   | write_stored(Write)
 

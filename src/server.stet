@@ -10,7 +10,7 @@ import ./decisions { Decision, Delay, Refusal }
 import ./disk { Disk }
 import ./flight { Flight }
 import ./history { Generation, History, Obstacle, Summary }
-import ./messages { PeerMessage }
+import ./messages { PeerMessage, Stance }
 import ./model/machine { Machine, Move, Phase }
 import ./model/mail { Mail, Note }
 import ./model/turn { Turn }
@@ -18,7 +18,8 @@ import ./model/view { acknowledged_by, mail_in, newest_acknowledged, note_of, nu
 import ./tiebreaker { Request, Ruling, Status }
 import ./volume { Block, Content, Count, Region, Side, Write }
 
-// A candidate has been told to become the primary, and is waiting for permission.
+// A candidate has been told to become the primary, or has volunteered, and is waiting for
+// permission.
 pub type Role = secondary | candidate | primary
 
 // How a server stands with its peer.
@@ -50,6 +51,11 @@ pub type Server {
   pub readonly waiting: Deque<Write> = Deque(),
   // An operator made it step down, so it takes no lead by itself.
   pub readonly is_demoted: Bool = false,
+  // It's a candidate that no operator has promoted.
+  is_volunteer: Bool = false,
+  // What its peer takes its stance to be, and what it takes its peer's to be, since they last met.
+  known_stance: Stance = :willing,
+  peer_stance: Stance = :willing,
 }
   // A server whose disk is outdated is never the primary, and never the source of a copy.
   claim if @disk.is_outdated { @role is :secondary and not @link.can_mirror() }
@@ -59,6 +65,11 @@ pub type Server {
 
   // Only a primary counts as backed, and only once its disk records that it's alone.
   claim if @is_backed { @role is :primary and @disk.is_alone }
+
+  // A volunteer is waiting for its peer's consent, and hasn't been demoted.
+  claim if @is_volunteer {
+    @role is :candidate and @link is :in_sync and not @is_demoted
+  }
 
   // A foreign disk is never backed.
   claim if @is_backed { not @disk.is_foreign() }
@@ -168,6 +179,7 @@ pub fn Server.handle(edit self, input: Input, edit out: Outbox) {
 
   @react(input, edit out)
   @finish_if_copied(edit out)
+  @fill_vacancy(edit out)
   @report(edit out)
   delay = @start_writes(edit out)
   if input is :write(write) and delay is some(reason) { out.decide(:delayed(write, reason)) }
@@ -228,6 +240,7 @@ fn Server.hear_peer(edit self, message: PeerMessage, edit out: Outbox) {
     (_, :may_i_lead) => @answer_candidate(edit out)
     (_, :consent) if @link.can_mirror() => @take_lead(edit out)
     (_, :veto) if @link.can_mirror() => @end_candidacy(:vetoed, edit out)
+    (:in_sync, :stance(stance)) => @peer_stance = stance
     (:target | :in_sync, :write(write)) => @store_write(write, edit out)
     (_, :write_stored(write)) if @link.can_mirror() => @confirm_write(write, edit out)
     else => panic("a connection keeps its messages in order, so each suits the link's state")

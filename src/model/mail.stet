@@ -73,7 +73,7 @@ pub spec fn Mail.is_start_of(self, whole: Mail) -> Bool {
     and @is_possible()
 }
 
-// One packet, as the model sees it. A message about another block is `other`.
+// One packet, as the model sees it. A stance, or a message about another block, is `other`.
 pub spec type Note =
   | opened
   | closed

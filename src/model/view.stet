@@ -19,6 +19,7 @@ pub spec fn note_of(message: PeerMessage, block: Block) -> Note {
     :may_i_lead => :may_i_lead
     :consent => :consent
     :veto => :veto
+    :stance(_) => :other
     :write(write) => if write.block == block { :write(write) } else { :other }
     :write_stored(write) => if write.block == block { :write_stored(write) } else { :other }
   }

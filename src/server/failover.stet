@@ -1,6 +1,8 @@
 // How a server takes the lead by itself, while failover is on.
 //
 // Without its peer, it stays a secondary and leaves a request with the tiebreaker (backing.stet).
+// In sync, it volunteers if its peer's stance leaves the lead to it. A hello or a consent shows who
+// leads, so a stance is only sent by a server that has stepped down.
 part of server
 
 // A server that's running acts on this at its next input.
@@ -14,3 +16,24 @@ fn Server.may_take_over(self) -> Bool {
 }
 
 fn Server.wants_lead(self) -> Bool { @has_failover and @may_take_over() }
+
+// This ends every turn, so a volunteer that's refused asks again while the lead is still free.
+fn Server.fill_vacancy(edit self, edit out: Outbox) {
+  // A candidate keeps quiet. Its stance would arrive after the consent, and hide that it leads.
+  if not @has_failover or @link is not :in_sync or @role is not :secondary { return }
+  stance: Stance = if @is_demoted { :declining } else { :willing }
+  if stance != @known_stance { out.tell_peer(:stance(stance)) }
+  @known_stance = stance
+
+  if not @wants_lead() or not is_next_in_line(@side, @peer_stance) { return }
+  @role = :candidate
+  @is_volunteer = true
+  out.tell_peer(:may_i_lead)
+}
+
+table is_next_in_line(side: Side, peer: Stance) -> Bool {
+  _  | :leading   => false
+  _  | :declining => true
+  :a | :willing   => true
+  :b | :willing   => false
+}

@@ -24,6 +24,7 @@ fn Server.greet(edit self, edit out: Outbox) {
 
   @end_candidacy(:connection_changed, edit out)
   @link = :comparing
+  @known_stance = if @role is :primary { :leading } else { :willing }
   out.tell_peer(:hello(@summary()))
 }
 
@@ -36,6 +37,7 @@ fn Server.compare(edit self, theirs: Summary, edit out: Outbox) {
     start.machine.allows(move) and @has_made(move, start, out, block, succeeds)
   }
 
+  @peer_stance = if theirs.is_primary { :leading } else { :willing }
   mine = @summary()
   plan = if @side is :a { history.plan(mine, theirs) } else { history.plan(theirs, mine) }
   match plan {

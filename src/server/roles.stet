@@ -17,28 +17,38 @@ fn Server.promotion_refusal(self) -> Refusal? {
 
 // A candidate asks its peer if it can. Otherwise its next report asks the tiebreaker.
 fn Server.promote(edit self, edit out: Outbox) {
+  if @is_volunteer {  // It has asked already, and the answer will now be the operator's.
+    @is_volunteer = false
+    return
+  }
+
   if @promotion_refusal() is some(refusal) { return out.decide(:refused(:promotion, refusal)) }
   @role = :candidate
   if not @is_without_peer() { out.tell_peer(:may_i_lead) }
 }
 
 // If both ask at once, both are refused.
-fn Server.answer_candidate(self, edit out: Outbox) {
-  out.tell_peer(if @role is :secondary { :consent } else { :veto })
+fn Server.answer_candidate(edit self, edit out: Outbox) {
+  if @role is not :secondary { return out.tell_peer(:veto) }
+  @peer_stance = :leading
+  out.tell_peer(:consent)
 }
 
 fn Server.take_lead(edit self, edit out: Outbox) {
   proved require not @disk.is_outdated and @link is not :target
 
-  out.decide(if @role is :secondary { :took_over } else { :promoted })
+  out.decide(if @role is :secondary or @is_volunteer { :took_over } else { :promoted })
   @role = :primary
   @is_demoted = false
+  @is_volunteer = false
+  @known_stance = :leading
 }
 
 fn Server.end_candidacy(edit self, refusal: Refusal, edit out: Outbox) {
   if @role is not :candidate { return }
-  out.decide(:refused(:promotion, refusal))
+  if not @is_volunteer { out.decide(:refused(:promotion, refusal)) }
   @role = :secondary
+  @is_volunteer = false
 }
 
 fn Server.demotion_refusal(self) -> Refusal? {
@@ -56,7 +66,7 @@ fn Server.demote(edit self, edit out: Outbox) {
 
 // With no write in flight, the marks cover every difference, and the journal can go.
 fn Server.step_down(edit self, edit out: Outbox) {
-  proved require @in_flight.is_empty()
+  proved require @in_flight.is_empty() and not @is_volunteer
 
   if @role is :primary { out.decide(:stepped_down) }
   @abandon_writes(edit out)
