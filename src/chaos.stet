@@ -1,7 +1,9 @@
 // Makes up failures for a cluster, and works out how to repair it afterward.
 import random { Rng }
+import ./client { Change, Client }
 import ./cluster { Cluster, Step }
 import ./network { Node, node_of, routes }
+import ./script { Command }
 import ./volume { Side }
 
 // The weights keep the cluster working often enough for its failures to interrupt something.
@@ -20,12 +22,32 @@ table Move    | weight: F64 {
   deliver     | 80
 }
 
+const weights: List<F64> = Move.all.map(move => move.weight)
+
+fn pick_move(edit rng: Rng) -> Move {
+  Move.all[rng.weighted(weights) else panic("the weights are positive")]
+}
+
 // Picks a step that suits the cluster's state.
 pub fn next_step(cluster: Cluster, edit rng: Rng) -> Step {
-  weights = Move.all.map(move => move.weight)
   loop {
-    move = Move.all[rng.weighted(weights) else panic("the weights are positive")]
+    move = pick_move(edit rng)
     if rng.choice(steps_for(move, cluster, edit rng)) is some(step) { return step }
+  }
+}
+
+// The same with nobody to promote or demote, and with every write given to the client.
+pub fn next_unattended(cluster: Cluster, office: Client, edit rng: Rng) -> Command {
+  loop {
+    move = pick_move(edit rng)
+    match move {
+      :promote | :demote => {}
+      :write => {
+        block = rng.below(cluster.a.disk.geometry.blocks)
+        return :submit(Change { block, value: "w{office.finished + office.unfinished.size + 1}" })
+      }
+      else => if rng.choice(steps_for(move, cluster, edit rng)) is some(step) { return :step(step) }
+    }
   }
 }
 

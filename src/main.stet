@@ -4,7 +4,7 @@ import io
 import random
 import system
 import ./chaos
-import ./script
+import ./script { Command }
 import ./session { Session }
 import ./volume { Count, Geometry }
 
@@ -28,6 +28,7 @@ data Play { file: cli.File? }
 data Chance {
   seed: Int = 1,     // the same seed gives the same run
   steps: Size = 40,  // steps before the repairs
+  failover: Bool,    // turn failover on, and give every write to the client
 }
 
 Options is cli.Cli { mode as "COMMAND" }
@@ -72,8 +73,15 @@ fn play_script(geometry: Geometry, file: cli.File?) -> u8 {
 fn play_random(geometry: Geometry, options: Chance) -> u8 {
   var rng = random.new(options.seed)
   transcribe(geometry, (edit session, print) => {
+    if options.failover { print(session.run(:step(:failover(true)))) }
     for _ in 0..options.steps {
-      print(session.run(:step(chaos.next_step(session.cluster, edit rng))))
+      command: Command = if options.failover {
+        chaos.next_unattended(session.cluster, session.client, edit rng)
+      } else {
+        :step(chaos.next_step(session.cluster, edit rng))
+      }
+
+      print(session.run(command))
     }
 
     while chaos.next_repair(session.cluster) is some(step) { print(session.run(:step(step))) }

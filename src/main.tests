@@ -76,11 +76,29 @@ test "a reader that goes away ends the tool with 141" with scenarios {
 
 test "a random run ends repaired, and its commands replay it" with scenarios {
   with_tool(() => {
-    run = run_command("random --seed {each(1..4)} --steps 100")
+    run = run_command("random --seed {each(1..4)} --steps 100{each("", " --failover")}")
     expect run.exit_code == 0 and run.stdout.ends_with("none lost; the disks match\n")
     commands = run.stdout.lines().filter_map(line => line.strip_prefix("> "))
     expect commands.size >= 100
     expect run_command("play", input: commands.join("\n")) == run
+  })
+}
+
+test "a random run with failover needs no operator to lead, and saves every write" with scenarios {
+  with_tool(() => {
+    transcript = run_command("random --failover --seed {each(1..4)} --steps 200").stdout
+    commands = transcript.lines().filter_map(line => line.strip_prefix("> "))
+    expect commands[0] == "failover on"
+    for start in ["promote", "demote", "write a", "write b", "failover"] {
+      expect not commands[1..].any(command => command.starts_with(start))
+    }
+
+    writes = commands.filter_map(command => command.strip_prefix("write "))
+    saved = transcript.lines().filter(line => line.contains(": acknowledges"))
+    expect writes.size > 10 and not transcript.contains(" waiting\n")
+    for write in writes {
+      expect saved.any(line => line.contains("(block {write.replace(" ", " = ")})"))
+    }
   })
 }
 

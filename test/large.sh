@@ -30,3 +30,20 @@ for seed in 1 2 3 4 5; do
   "$PROGRAM" --blocks 6 --region-size 2 random --seed "$seed" --steps 200000 > out
   expect_match
 done
+
+for seed in 1 2 3; do
+  "$PROGRAM" --blocks 6 --region-size 2 random --failover --seed "$seed" --steps 200000 > out
+  if grep '^client:' out; then exit 1; fi
+  expect_match
+done
+
+# The client has 200,000 writes, whose oldest is pending behind as many others when a crashes.
+{
+  printf 'failover on\nhold\n'
+  yes 'write a 0 x' | head -n 200000
+  yes 'write 1 y' | head -n 200000
+  printf 'crash a\nrelease\nrestart a\n'
+} > story
+"$PROGRAM" play story > out
+grep -q '200,000 acknowledged writes' out
+expect_match
