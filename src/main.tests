@@ -124,3 +124,24 @@ test "each sample story ends with matching disks" with scenarios {
     }
   )
 }
+
+// The owner wrote these, to show how failover and the client behave.
+const transcripts = embed "../transcripts/"
+
+test "each saved transcript is what its commands print" with scenarios {
+  with_tool(
+    () => for (_, saved) in transcripts {
+      transcript = saved.utf8_lossy()
+      commands = transcript.lines().filter_map(line => line.strip_prefix("> "))
+      expect run_command("--blocks 4 play", input: commands.join("\n"))
+        == CommandResult { stdout: transcript }
+    }
+  )
+}
+
+test "a client's write outside the volume is refused, and nothing is played" with scenarios {
+  with_tool(() => {
+    run = run_command("--blocks 4 play", input: "failover on\nwrite 3 x\nwrite 4 y\n")
+    expect run.exit_code == 2 and run.stdout == "" and run.stderr.contains("line 3")
+  })
+}
