@@ -4,11 +4,16 @@ import json
 import xxh
 import ./chaos
 import ./cluster { Step }
-import ./network { Node, node_of, routes }
+import ./network { Node, Route, node_of, routes }
 import ./stories { Watched, steps_in }
 import ./volume { Geometry, Side }
 
-data Budget { failures: Size, orders: Size }
+data Budget {
+  failures: Size = 0,
+  orders: Size = 0,
+  link_failures: Size = 0,  // These only strike the link between the servers.
+  switches: Size = 0,       // Each turns failover on or off.
+}
 
 fn Budget.after_failure(self) -> Budget { Budget { ..self, failures: @failures - 1 } }
 
@@ -31,6 +36,9 @@ fn failures(run: Watched) -> List<Step> {
 
   steps
 }
+
+const link = Route { from: :a, to: :b }
+const link_failures: List<Step> = [:cut(link), :time_out(link), :time_out(link.reversed())]
 
 fn orders(run: Watched) -> List<Step> {
   Side.all.flat_map(side => {
@@ -80,6 +88,16 @@ fn successors(run: Watched, left: Budget) -> List<(Watched, Budget)> {
     steps += orders(run).map(step => (step, Budget { ..left, orders: left.orders - 1 }))
   }
 
+  if left.link_failures > 0 {
+    rest = Budget { ..left, link_failures: left.link_failures - 1 }
+    steps += link_failures.map(step => (step, rest))
+  }
+
+  if left.switches > 0 {
+    rest = Budget { ..left, switches: left.switches - 1 }
+    steps += [(:failover(true), rest), (:failover(false), rest)]
+  }
+
   var found = steps.map(((step, budget)) => (after_step(run, step), budget))
   if left.failures == 0 { return found }
   for step in failures(run) { found.push((after_step(run, step), left.after_failure())) }
@@ -98,17 +116,20 @@ fn is_waiting_for_journal(run: Watched) -> Bool {
   })
 }
 
-// How many different states a search reached, and in how many a write was waiting for the journal.
-data Reach { states: Int, waiting_for_journal: Int }
+// How many different states a search reached, in how many a write was waiting for the journal, and
+// in how many each server was a primary.
+data Reach { states: Int, waiting_for_journal: Int, led_by: [Int; 2] }
 
-fn explore(opening: Str, budget: Budget) -> Reach {
+// The client starts with `writes` writes, all to one block.
+fn explore(opening: Str, budget: Budget, writes: Size = 0) -> Reach {
   geometry = Geometry { blocks: 2, region_size: 1, journal_size: 1 }
   var start = Watched.new(geometry)
   for step in steps_in("{opening}; hold", geometry) { start.play(step) }
+  for _ in 0..writes { start.submit(0) }
 
   var seen = Set<(u64, Budget)>()  // Whole states would take gigabytes, so it keeps their hashes.
   var unexplored: List<(Watched, Budget)> = [(start, budget)]
-  var waiting_for_journal = 0
+  var waiting_for_journal = 0, led_by = [0; 2]
   while unexplored.pop() is some((run, left)) {
     if is_waiting_for_journal(run) { waiting_for_journal += 1 }
     if free_steps(run).is_empty() {
@@ -117,11 +138,16 @@ fn explore(opening: Str, budget: Budget) -> Reach {
     }
 
     for next in take successors(run, left) {
-      if seen.put((xxh.xxh64(json.encode(next.0)), next.1)) { unexplored.push(next) }
+      if not seen.put((xxh.xxh64(json.encode(next.0)), next.1)) { continue }
+      for side in Side.all {
+        if next.0.cluster.server(side).role is :primary { led_by[Int(side)] += 1 }
+      }
+
+      unexplored.push(next)
     }
   }
 
-  Reach { states: seen.size, waiting_for_journal }
+  Reach { states: seen.size, waiting_for_journal, led_by }
 }
 
 test "the rules hold through any two failures" {
@@ -161,4 +187,42 @@ test "the rules hold through any failure and order, while a write waits for the 
   set_time_limit(1200s)
   reach = explore("promote a; hold; write a 0 x; write a 1 y", one_more)
   expect reach.states > 10_000 and reach.waiting_for_journal > 100
+}
+
+test "with failover on, no three failures of the servers' link move the lead" {
+  set_time_limit(1200s)
+  primary = each(Side.all)
+  reach = explore("promote {primary.name}; failover on", Budget { link_failures: 3 })
+  expect reach.states > 10_000 and reach.led_by[Int(primary)] == reach.states
+  expect reach.led_by[Int(primary.other())] == 0
+}
+
+test "with failover on, the rules hold through any failure while the client writes" {
+  set_time_limit(1200s)
+  reach = explore(each("failover on", "failover on; cut a t"), Budget { failures: 1 }, writes: 2)
+  expect reach.states > 10_000 and reach.led_by.all(states => states > 100)
+}
+
+test "with failover on, the rules hold through any orders and switches" {
+  set_time_limit(1200s)
+  reach = explore("hold; failover on", Budget { orders: 4, switches: 3 })
+  expect reach.states > 10_000
+}
+
+test "with failover on, the rules hold through any order and switch after the primary crashes" {
+  set_time_limit(1200s)
+  reach = explore("failover on; hold; crash a", Budget { orders: 1, switches: 1 })
+  expect reach.states > 10_000
+}
+
+test "with failover on, the rules hold through any two failures" {
+  set_time_limit(1200s)
+  reach = explore("failover on", Budget { failures: 2 })
+  expect reach.states > 10_000
+}
+
+test "with failover on, the rules hold through any failure and order before anyone leads" {
+  set_time_limit(1200s)
+  reach = explore("hold; failover on", one_more, writes: 1)
+  expect reach.states > 10_000
 }

@@ -2,10 +2,12 @@
 import json { Json }
 import ./audit { Audit }
 import ./chaos
+import ./client { Change, Client }
 import ./cluster { Cluster, Step }
+import ./decisions { Entry }
 import ./script { Command }
 import ./session { Session }
-import ./volume { Geometry }
+import ./volume { Block, Geometry, Side }
 
 // Reads commands that are separated by semicolons.
 pub fn commands_in(commands: Str, geometry: Geometry) -> List<Command> {
@@ -61,8 +63,18 @@ pub fn disks(cluster: Cluster) -> Text {
   rows.map(row => row.join(" ")).join(" / ")
 }
 
-// A cluster that's audited in full after every step.
-pub data Watched { cluster: Cluster, audit: Audit }
+// A cluster and its client. After every step it's audited in full, and held to the rules about
+// failover and the client's order.
+pub data Watched {
+  cluster: Cluster,
+  audit: Audit,
+  client: Client = Client.new(),
+  // Which servers the script has demoted since failover was last turned on, and not yet freed.
+  demoted: [Bool; 2] = [false; 2],
+  // The place in the client's order of the last of its writes that was acknowledged, for each
+  // block.
+  saved: Map<Block, Int> = Map(),
+}
 
 pub Watched is Json
 
@@ -71,8 +83,62 @@ pub fn Watched.new(geometry: Geometry) -> Watched {
 }
 
 pub fn Watched.play(edit self, step: Step) {
-  for entry in @cluster.play(step) { @audit.observe(step, entry) }
+  @watch(step)
+  @serve_client()
+}
+
+// The write's text is its place in the client's order, so other writes mustn't be numbers.
+pub fn Watched.submit(edit self, block: Block) {
+  @client.submit(Change { block, value: "{@client.finished + @client.unfinished.size}" })
+  @serve_client()
+}
+
+fn Watched.serve_client(edit self) {
+  while @client.send(@cluster) is some(sending) {
+    @watch(:write(sending.side, sending.write.block, sending.write.value))
+  }
+}
+
+fn Watched.watch(edit self, step: Step) {
+  if step == :failover(true) { @demoted = [false; 2] }
+  for entry in @cluster.play(step) { @observe(step, entry) }
   @audit.inspect(@cluster)
+  @expect_client_order()
+  if @cluster.a.has_failover and @cluster.network.is_quiet() { @expect_nobody_waiting() }
+}
+
+fn Watched.observe(edit self, step: Step, entry: Entry) {
+  @audit.observe(step, entry)
+  @client.observe(entry)
+  side = entry.node.side else return
+  match entry.decision {
+    :stepped_down if step == :demote(side) => @demoted[Int(side)] = true
+    :restarted | :promoted => @demoted[Int(side)] = false
+    :took_over => { expect not @demoted[Int(side)] }
+    :acknowledged(write, _) => if write.value.to_int() is some(place) {
+      @saved[write.block] = max(place, @saved.get(write.block) else place)
+    }
+    else => {}
+  }
+}
+
+fn Watched.expect_client_order(self) {
+  for side in Side.all.filter(side => @cluster.is_current(side)) {
+    for block, place in @saved {
+      if "{@cluster.server(side).disk.blocks[block]}".to_int() is some(found) {
+        expect found >= place
+      }
+    }
+  }
+}
+
+fn Watched.expect_nobody_waiting(self) {
+  for side in Side.all {
+    if @demoted[Int(side)] or @cluster.server(side).role is :primary { continue }
+    var tried = copy @cluster
+    log = tried.play(:promote(side)) + tried.play(:release)
+    expect not log.any(entry => entry.decision is :promoted | :took_over)
+  }
 }
 
 fn Watched.repair(edit self) {
@@ -91,6 +157,7 @@ pub fn Watched.expect_recovery(edit self) {
   expect @cluster.a.disk.blocks == @cluster.b.disk.blocks
   expect @cluster.a.role == :secondary or @cluster.b.role == :secondary
 
+  if @cluster.a.has_failover and @demoted.has(false) { expect @client.unfinished.is_empty() }
   @play(:failover(false))
 
   // A crash also calls off any power cut that's still to come.
