@@ -168,7 +168,11 @@ fn Cluster.write(edit self, side: Side, block: Block, value: Text, edit log: Lis
 }
 
 fn Cluster.set_failover(edit self, side: Side, is_on: Bool, edit log: List<Entry>) {
+  claim stays_sound(self, log, old self, old log, none)
+
   @server(side).set_failover(is_on)
+  proof watch.settings_are_ignored(self, old self, log)
+  proof watch.orders_are_expected(self, log, side, :failover_set)
   if @network.is_running(node_of(side)) { @run(side, :failover_set, edit log) }
 }
 

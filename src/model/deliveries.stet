@@ -95,10 +95,11 @@ pub spec fn has_heard(
   packet: Packet<Message>,
 ) -> Bool {
   now.status(side.other()) == was.status(side.other())
+    and (now.vote == was.vote or now.may_have_voted_since(was))
     and if packet is :message(:status(status)) {
-      now.status(side) == status and (now.vote == was.vote or now.may_have_voted_since(was))
+      now.status(side) == status
     } else {
-      now.vote == was.vote and known_of(now, side) == known_of(was, side)
+      known_of(now, side) == known_of(was, side)
     }
 }
 
@@ -149,7 +150,7 @@ pub proof fn ruling_is_sound(
 }
 
 pub proof fn orders_are_expected(cluster: Cluster, log: [Entry], side: Side, input: Input) {
-  require input is :promote | :demote | :discard
+  require input is :promote | :demote | :discard | :failover_set
   claim every watch: Watch {
     if watch.finds_sound(cluster, log) and (input is not :discard or watch.spared != side) {
       watch.finds_ready(cluster, log, side, input)

@@ -176,7 +176,7 @@ pub proof fn swap_is_sound(now: Cluster, log: [Entry], was: Cluster, earlier: [E
   }
 }
 
-// The model doesn't see whether the network is held, or when the power will fail.
+// The model doesn't see whether the network is held or failover is on, or when the power will fail.
 pub proof fn settings_are_ignored(now: Cluster, was: Cluster, log: [Entry]) {
   require identical(now.network, was.network),
     now.tiebreaker == was.tiebreaker,

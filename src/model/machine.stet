@@ -110,7 +110,7 @@ pub spec fn Machine.allows(self, move: Move) -> Bool {
     :take_lead | :concede => @can_mirror()
     :withdraw | :outdate => @is_without_peer()
     :step_down => @in_flight.size == 0 and (@role is :primary or @is_without_peer())
-    :use_backing => @is_without_peer() and @role is not :secondary
+    :use_backing => @is_without_peer() and not @is_outdated and not @is_foreign
     :accept(_) => @role is :primary
     :write_alone => @waiting.size > 0 and @is_without_peer() and @is_backed
     :mirror => @waiting.size > 0 and @can_mirror()

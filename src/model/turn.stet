@@ -59,7 +59,7 @@ pub spec fn Turn.ends_in(self, wreck: Turn) -> Bool {
 pub proof fn standing_still_is_safe(turn: Turn) { claim turn.leads_to(turn) }
 
 pub proof fn carrying_on_is_safe(now: Turn, move: Move) {
-  require move is :idle | :finish | :mirror | :write_alone, now.machine.allows(move)
+  require move is :idle | :finish | :stand | :mirror | :write_alone, now.machine.allows(move)
   require now.sent.is_possible()
   claim now.leads_to(now.make(move))
 

@@ -19,6 +19,13 @@ fn Server.wants_lead(self) -> Bool { @has_failover and @may_take_over() }
 
 // This ends every turn, so a volunteer that's refused asks again while the lead is still free.
 fn Server.fill_vacancy(edit self, edit out: Outbox) {
+  claim every block in 0..@disk.geometry.blocks {
+    @has_gone_on((old self).turn(old out, block), out, block, true)
+  } by {
+    move: Move = if @role == old @role { :idle } else { :stand }
+    own_move_is_safe(self, move, (old self).turn(old out, block), out, block, true)
+  }
+
   // A candidate keeps quiet. Its stance would arrive after the consent, and hide that it leads.
   if not @has_failover or @link is not :in_sync or @role is not :secondary { return }
   stance: Stance = if @is_demoted { :declining } else { :willing }

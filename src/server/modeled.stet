@@ -126,7 +126,7 @@ spec fn Server.move_from(self, was: Server, input: Input, block: Block) -> Move 
     :ruling(ruling)
       if was.is_without_peer()
         and was.disk.generation() == ruling.generation => match ruling.verdict {
-          :backed => if was.role is :secondary { :idle } else { :use_backing }
+          :backed => if was.can_use(ruling) { :use_backing } else { :idle }
           :outdated => :outdate
           :vote_taken => :step_down
           :unsure => :withdraw
@@ -188,7 +188,7 @@ proof fn own_move_is_safe(
   block: Block,
   has_power: Bool,
 ) {
-  require move is :idle | :finish | :mirror | :write_alone, start.machine.allows(move)
+  require move is :idle | :finish | :stand | :mirror | :write_alone, start.machine.allows(move)
   require start.sent.is_possible(), server.has_made(move, start, out, block, has_power)
   claim server.has_gone_on(start, out, block, has_power)
 
