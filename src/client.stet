@@ -8,7 +8,17 @@ import ./volume { Block, Side, Write, WriteNumber }
 // One of the client's writes. It has no number, since each sending gets a new one.
 pub data Change { block: Block, value: Text }
 
-pub data Sending { side: Side, write: Write }
+// `place` is how many of the client's writes come before this one.
+pub data Sending { side: Side, write: Write, place: Size }
+
+// Whether every sending of a write has a lower number than any sending of a later one.
+pub spec fn are_in_order(sent: [Sending]) -> Bool {
+  every earlier in sent {
+    every later in sent {
+      if earlier.place < later.place { earlier.write.id < later.write.id }
+    }
+  }
+}
 
 pub Sending is Shown {
   fn text(self) -> Text {
@@ -27,6 +37,10 @@ pub Client is Json
 
 pub fn Client.new() -> Client { Client {} }
 
+pub spec fn Client.has_rest_of(self, submitted: [Change]) -> Bool {
+  @finished <= submitted.size and @unfinished.items() == submitted[@finished..]
+}
+
 pub fn Client.submit(edit self, take change: Change) { @unfinished.push_back(change) }
 
 // What it sends now, if anything. That has to be the next write that the cluster is given.
@@ -36,7 +50,7 @@ pub fn Client.send(edit self, cluster: Cluster) -> Sending? {
   if @pending[Int(side)] is not none { return none }
   write = Write { id: cluster.writes_made + 1, block: oldest.block, value: oldest.value }
   @pending[Int(side)] = write.id
-  Sending { side, write }
+  Sending { side, write, place: @finished }
 }
 
 // A primary that's cut off may not know yet that it was replaced.
@@ -48,6 +62,9 @@ fn newest_primary(cluster: Cluster) -> Side? {
 }
 
 pub fn Client.observe(edit self, entry: Entry) {
+  // Only an acknowledgement finishes a write.
+  claim if entry.decision is not :acknowledged(_, _) { @finished == old @finished }
+
   side = entry.node.side else return
   match entry.decision {
     :acknowledged(write, _) if @pending[Int(side)] == write.id => {

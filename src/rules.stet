@@ -6,6 +6,7 @@
 //   3. model/watch.stet shows the same of the network, the tiebreaker and each step of a script.
 //
 // The model is only a means, so a mistake in it can't make these claims true of a faulty program.
+import ./client { Sending, are_in_order }
 import ./cluster { Cluster }
 import ./decisions { Entry }
 import ./model/watch { has_faultless_link, is_sound, knows_only, read_off }
@@ -39,6 +40,31 @@ pub proof fn no_acknowledged_write_is_lost(
   claim if is_newest(cluster, side) { holds(cluster, side, write) }
 
   read_off(cluster, past, side, write.block, none)
+}
+
+// `sent` is every sending by the office's client.
+pub proof fn no_earlier_write_replaces_a_later(
+  cluster: Cluster,
+  past: [Entry],
+  sent: [Sending],
+  later: Sending,
+  side: Side,
+) {
+  spec content = cluster.server(side).disk.blocks.get(later.write.block)
+
+  require is_sound(cluster, past), are_in_order(sent)
+  require sent.has(later), later.write.block < cluster.a.disk.blocks.size
+  require any entry in past {
+    entry.decision is :acknowledged(done, _) and done == later.write
+  }
+
+  claim every earlier in sent {
+    if earlier.place < later.place and is_newest(cluster, side) {
+      content != :written(earlier.write)
+    }
+  }
+
+  no_acknowledged_write_is_lost(cluster, past, later.write, side)
 }
 
 // `accepted` is every write that a client has given to a primary. So no write is stored garbled, or

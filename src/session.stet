@@ -1,6 +1,6 @@
 // One run of the command: a cluster, its client, its audit, and the transcript of what happens.
 import ./audit { Audit, Breach }
-import ./client { Client }
+import ./client { Change, Client, Sending, are_in_order }
 import ./cluster { Cluster, Step }
 import ./decisions { Entry }
 import ./model/watch
@@ -18,6 +18,9 @@ pub type Session {
   past: ProofOnly<List<Entry>> = proof_only([]),
   // Every write that a client has given to a primary.
   accepted: ProofOnly<List<Write>> = proof_only([]),
+  // Every write that the office's client was given, and every time that it sent one.
+  submitted: ProofOnly<List<Change>> = proof_only([]),
+  sent: ProofOnly<List<Sending>> = proof_only([]),
 }
   // So every run keeps the rules in rules.stet.
   claim watch.is_sound(@cluster, @past) and watch.knows_only(@cluster, @past, @accepted)
@@ -28,6 +31,15 @@ pub type Session {
       and every other in @accepted { other.id != write.id or other == write }
   }
 
+  // The client keeps every write that it hasn't finished, and sends each as given, to a primary.
+  claim @client.has_rest_of(@submitted) and are_in_order(@sent)
+  claim every sending in @sent {
+    write = sending.write
+    sending.place <= @client.finished
+      and @submitted.get(sending.place) == Change { block: write.block, value: write.value }
+      and @accepted.has(write)
+  }
+
 pub fn Session.new(geometry: Geometry) -> Session { Session { cluster: Cluster.new(geometry) } }
 
 // Returns this command's part of the transcript.
@@ -35,13 +47,18 @@ pub fn Session.run(edit self, command: Command) -> Text {
   var text = "> {script.format(command)}\n"
   match command {
     :step(step) => text.add(@play(step))
-    :submit(change) => @client.submit(change)
+    :submit(change) => {
+      @client.submit(change)
+      @submitted = proof_only(@submitted + [change])
+    }
     :show => text.add(@picture())
   }
 
   while @client.send(@cluster) is some(sending) {
+    spec played = sending
     text.add("  {sending}\n")
     text.add(@play(:write(sending.side, sending.write.block, sending.write.value)))
+    @sent = proof_only(@sent + [played])
   }
 
   text
@@ -53,6 +70,8 @@ fn Session.play(edit self, step: Step) -> Text {
   claim last Cluster.play returned decided and @past == old @past + decided
   claim @accepted
     == old @accepted + if step.accepted_by(old @cluster) is some(write) { [write] } else { [] }
+
+  claim @client.finished >= old @client.finished
 
   // A foreign disk stays foreign until an operator discards it.
   claim every side: Side {

@@ -126,8 +126,17 @@ pub fn Tiebreaker.hear(edit self, side: Side, status: Status) -> List<Ruling> {
 
   claim @vote == old @vote or @may_have_voted_since(old self)
 
+  // No takeover gets the vote while the other server is connected, and may be leading.
+  claim if @vote != old @vote and @vote is some(cast) and @status(cast.side)?.request != :backing {
+    rival = cast.side.other()
+    @contact(rival) is :lost or @status(rival)?.request is some(:news | :takeover)
+  }
+
   // It remembers the last report from each server.
   claim @status(side) == status and @status(side.other()) == (old self).status(side.other())
+
+  claim @contact(side) is not :lost
+  claim (@contact(side.other()) is :lost) == ((old self).contact(side.other()) is :lost)
 
   // The first request gets the vote, if both are in one generation.
   claim if old @vote is none and status.request is :backing and not status.is_alone {
@@ -211,6 +220,8 @@ pub fn Tiebreaker.lose(edit self, side: Side) -> List<Ruling> {
   }
 
   claim every sent in result { @ruling(sent.side) == sent }
+  claim @contact(side) is :lost
+  claim (@contact(side.other()) is :lost) == ((old self).contact(side.other()) is :lost)
 
   was = copy self
   if @status(side) is some(status) { @set_status(side, Status { ..status, request: :nothing }) }

@@ -35,6 +35,11 @@ fn Server.lose_tiebreaker(edit self, edit out: Outbox) {
 // A ruling may arrive late. If the peer is back, the histories settle the matter instead, and
 // losing the peer again brings a new report and a new ruling.
 fn Server.hear_ruling(edit self, ruling: Ruling, edit out: Outbox) {
+  // A secondary only takes the lead on a backing for a takeover, and never while it's demoted.
+  claim if old @role is :secondary and @role is not :secondary {
+    ruling.verdict is :backed and ruling.is_takeover and not old @is_demoted
+  }
+
   if not @is_without_peer() or @disk.generation() != ruling.generation { return }
   match ruling.verdict {
     :backed => if @can_use(ruling) { @use_backing(edit out) }
