@@ -5,18 +5,21 @@ Simulates one volume that's mirrored by two servers, `a` and `b`, with a diskles
     stet build                                       # writes tmp/main
     tmp/main --blocks 8 play stories/interrupted.txt # a script, from a file or standard input
     tmp/main random --seed 7 --steps 100             # random failures, and then repairs
+    tmp/main random --failover                       # the same, with failover and the client
 
 `--blocks`, `--region-size` and `--journal-size` shape the volume, and are 16, 4 and 2 by default. A volume has at most 10,000,000 blocks, and a full copy of that many takes over 3 GB. A write takes time in proportion to the regions in the journal, and a promotion or a resynchronization in proportion to the whole volume, which the audit reads.
 
 To replay a transcript, play the lines that begin with `>`, without that sign, and with the same options for the volume. The exit code is 0, or 1 if the audit saw a rule broken, 2 for a bad script or option, 3 if the transcript couldn't be written, 101 if one of the checks below failed, 102 if memory ran out, and 141 if the reader closed its pipe.
 
 ## Scripts
-A run starts with the disks in sync and no primary. Each line has one command, and a word that begins with `#` starts a comment. The network settles after each command, unless it's held. stories/ has samples.
+A run starts with the disks in sync, no primary, and failover off. Each line has one command, and a word that begins with `#` starts a comment. The network settles after each command, unless it's held. stories/ has samples, and transcripts/ has whole runs with failover, on four blocks.
 
 | Command | What happens |
 |-|-|
 | `promote a`, `demote a` | An operator asks a server to become the primary, or to stop |
-| `write a 3 text` | A client writes one word to block 3 |
+| `failover on`, `failover off` | Both servers may take the lead by themselves, or may not. The setting survives crashes and swaps |
+| `write a 3 text` | One word for block 3 is sent to a, once |
+| `write 3 text` | The office's client gets that write, and sends it until it's acknowledged |
 | `crash t`, `restart t` | Any machine stops, or starts. What it had sent still arrives |
 | `crash a after 2` | The server will lose power just after two more updates of its disk, data or metadata |
 | `cut a b`, `heal a b` | A cable is cut, which loses what's on it, or is mended |
@@ -31,14 +34,18 @@ A run starts with the disks in sync and no primary. Each line has one command, a
 - **Writing.** The primary puts a block's region in its journal, writes its own disk, and acknowledges once its peer has the write too. After a crash, it marks every block of the regions in its journal.
 - **Carrying on alone.** The tiebreaker has one vote for each shared generation. The server that gets it begins a new generation, and marks each block before changing it. `g2a` is generation 2, begun by a.
 - **Meeting again.** The disk whose history continues the other's is the source, and copies the blocks that either has marked. Then both begin a shared generation. Unrelated histories stop the copy.
+- **Failover.** If the servers are in sync and neither leads, a takes the lead with b's consent. A secondary without its peer takes it as soon as `promote` would succeed, but not while the tiebreaker is connected to the other server, unless that's a secondary without its peer too. The first to ask wins, and one that has to wait prints nothing. A server that returns doesn't take the lead back.
+- **Demotion.** A server that `demote` made step down leaves the lead to its peer, until it restarts, is promoted, or `failover on` is given again.
+- **The client.** After each command it sends its oldest write to the primary, or to the one in the later generation, unless that server has it pending. Each sending is a new write, with a new number, and an acknowledgement of any of them lets the client go on. No failure affects the client.
 
-The machines' rules are in src/server.stet and its parts, src/tiebreaker.stet and src/history.stet. NOTES.md has the rules that must always hold, and the choices made where the spec is silent.
+The machines' rules are in src/server.stet and its parts, src/tiebreaker.stet and src/history.stet, and the client's are in src/client.stet. NOTES.md has the rules that must always hold, and the choices made where the spec is silent.
 
 ## What's proved, and what isn't
-**Proved of the three machines together,** after every step of any run, for any size of volume (src/rules.stet):
+**Proved of the three machines together,** after every step of any run, with or without failover and the client, for any size of volume (src/rules.stet):
 - No acknowledged write is lost. There's always a disk in the newest generation, and each such disk holds every acknowledged write, or a later write to the same block.
 - No write is garbled or made up. Every write on a disk is one that a client gave to a primary, with the same number, block and text. So a rejected write is never stored.
-- The disks match after a copy. While both servers are in sync on an unbroken connection, their disks agree on every block that has no write in flight, and at most one of them is the primary.
+- Once one of the client's writes is acknowledged, no disk in the newest generation holds an earlier one of the client's in that block. The client keeps each write until it's finished, and sends it just as it was given.
+ a copy. While both servers are in sync on an unbroken connection, their disks agree on every block that has no write in flight, and at most one of them is the primary.
 - The two servers are never both alone. Only a disk in the newest generation is alone, or is copied from.
 - Unless a disk is foreign, every block where the two differ is covered by a mark or a journal.
 - A foreign disk keeps all its data until an operator discards it. Until then, its server is never the primary, and takes no part in a copy.
@@ -52,6 +59,8 @@ The machines' rules are in src/server.stet and its parts, src/tiebreaker.stet an
 - A server writes alone only as a backed primary whose disk records that it's alone.
 - A server that's stopped for an operator changes no block of a foreign disk.
 - The tiebreaker backs only a server that has its vote, or that reports being alone already. Until it crashes, it never moves a vote within a generation, and it doesn't vote before it has heard from both servers.
+- The tiebreaker neither votes for a takeover nor backs one while it counts the other server as connected, unless that one's report is a secondary's without its peer.
+- A secondary only takes the lead on a ruling if that backs a takeover. A server that's recorded as demoted neither does that, nor asks its peer for the lead by itself.
 
 **Where the proofs stop.** They cover the failures that a script can cause, so not a torn update, a damaged message or the loss of the only current disk. They're about the simulated machines, and not the reading of a script or the printing of a transcript. And they only say that no harm is done, which would also be true of servers that refused everything.
 
@@ -62,7 +71,10 @@ An audit also watches every run, and shares none of the rules that it judges. It
 **Only tested:**
 - That there's always a disk that's neither outdated nor behind. That disk may still have to wait for its peer before it can lead (NOTES.md).
 - That a repaired cluster finishes its copy, and takes writes again.
+- That failures of the servers' link never move the lead from a primary that keeps the tiebreaker. The tiebreaker's part in that is proved, as above.
+- That failover leaves no server waiting that could lead, that a demotion lasts as long as it should, and that nobody takes over while failover is off.
+- That the client picks the right server and moment, that only an acknowledgement of its own sending finishes a write, and that it has none left after the repairs.
 - That the transcript and the picture of the disks say what happened.
 - That the audit notices a broken rule, and that the command then says so and exits with 1.
 
-Tests apply the audit after every step of random runs, and to every order of events in a two-block cluster, with up to two failures, or one failure and two orders or writes to either block.
+Tests apply the audit after every step of random runs, and to every order of events in a two-block cluster, with up to two failures, or one failure and two orders or writes to either block. With failover on, they try every order of events with three failures of the servers' link, any two failures, one failure while the client writes, or four orders and three changes of the setting. Whenever the network is quiet, they check that `promote` would find nobody waiting.
