@@ -168,7 +168,6 @@ pub proof fn swap_is_sound(now: Cluster, log: [Entry], was: Cluster, earlier: [E
   claim every watch: Watch {
     if watch.finds_sound(was, earlier) { watch.finds_sound(now, log) }
   } by {
-    sides_agree(watch, was, earlier, side)
     swap_is_safe(watch.world(was, earlier, side))
     notices_say_nothing(now.network.packets(from_peer(side.other())), watch.block)
     going_down_is_sound(watch, now, log, was, earlier, side, Mail {})

@@ -147,7 +147,6 @@ pub proof fn read_off(cluster: Cluster, past: [Entry], side: Side, block: Block,
     flight_is_covered(cluster.server(each), block)
   }
 
-  prove watch.finds_sound(cluster, past)
   sides_agree(watch, cluster, past, side)
   soundness_keeps_the_rules(seen)
   soundness_keeps_the_rules(seen.flipped())  // The rules hold for its peer too.
