@@ -37,6 +37,11 @@ test "a server that can't lead yet waits silently, and takes over as soon as it 
   expect decided("{led_by_a}; cut b t; crash a", "heal b t") == b_takes_over
 }
 
+test "a takeover waits for the report of a primary that has just reached the tiebreaker again" {
+  back = "{led_by_a}; cut a t; hold; heal a t; deliver a t"
+  expect decided(back, "cut a b; deliver a b; deliver b t") == ["b: loses its peer"]
+}
+
 test "if both could lead, the first to ask wins" {
   (first, second) = each(("a", "b"), ("b", "a"))
   lines = decided("cut a b; hold; failover on", "deliver {first} t; deliver {second} t; release")
@@ -52,6 +57,8 @@ test "turning failover off calls off a takeover, unless it has been backed" {
 
 test "the setting reaches a server that's down, and survives a crash and a swap" {
   expect decided("crash a; crash b", "failover on; restart b")[1..] == b_takes_over
+  expect decided("{led_by_a}; crash a; swap a; restart a; discard a", "crash b")
+    .has("a: becomes the primary by itself")
   expect decided("{led_by_a}; crash b; swap b; restart b; discard b", "crash a")
     .has("b: becomes the primary by itself")
 }
