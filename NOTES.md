@@ -2,7 +2,7 @@
 
 ## Open questions about the spec
 - **What if an operator's `promote` meets a takeover that's under way?** On the same server, the takeover becomes the operator's promotion, and is granted or refused aloud. On the other server, it's two servers asking at once: with their link up both are refused, and the takeover is then tried again. The alternative is to let the operator win.
-- **May a server that returns lead, if nobody took over while it was away?** Taken as yes, by the same rules as any secondary. It only never displaces a primary that it or the tiebreaker can reach.
+- **May a server that returns ever lead by itself?** Taken as yes, by the same rules as any secondary. So if it returns to find the primary cut off from both it and the tiebreaker, and `promote` would succeed, it takes over, as rule 8 requires.
 
 ## Rules that must always hold
 1. A write that I was told is saved is never lost, unless a later write replaces it.

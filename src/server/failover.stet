@@ -17,7 +17,7 @@ fn Server.may_take_over(self) -> Bool {
 
 fn Server.wants_lead(self) -> Bool { @has_failover and @may_take_over() }
 
-// This ends every turn, so a volunteer that's refused asks again while the lead is still free.
+// Every turn has this, so a volunteer that's refused asks again while the lead is still free.
 fn Server.fill_vacancy(edit self, edit out: Outbox) {
   claim every block in 0..@disk.geometry.blocks {
     @has_gone_on((old self).turn(old out, block), out, block, true)
