@@ -1,8 +1,7 @@
 # Notes
 
 ## Open questions about the spec
-- **What if an operator's `promote` meets a takeover that's under way?** On the same server, the takeover becomes the operator's promotion, and is granted or refused aloud. On the other server, it's two servers asking at once: with their link up both are refused, and the takeover is then tried again. The alternative is to let the operator win.
-- **May a server that returns ever lead by itself?** Taken as yes, by the same rules as any secondary. So if it returns to find the primary cut off from both it and the tiebreaker, and `promote` would succeed, it takes over, as rule 8 requires.
+- **What should `flush` do with a region that has a write in flight?** The ticket says that it empties the journal even while the network is held. But the journal is all that records such a write, so dropping its region would break rule 5, and after a crash rule 2. Taken as: those regions stay, and the rest are dropped. The line lists only what was dropped, and if every region stays there's "nothing to drop". A region that stayed needs another `flush` once its writes have landed. The alternatives are to drop it by itself then, or to mark the blocks in flight, which the ticket rules out.
 
 ## Rules that must always hold
 1. A write that I was told is saved is never lost, unless a later write replaces it.
@@ -14,6 +13,8 @@
 7. While the primary and the tiebreaker stay up and connected, failures of the link between two servers that had settled in sync never move the lead by themselves.
 8. With failover on and the network settled, no server is left waiting that `promote` would make the primary, unless it was demoted.
 9. Once one of the client's writes is acknowledged, an earlier one of the client's never replaces it.
+10. A flush never takes the volume out of service, and never clears a mark.
+11. A restart marks no block on account of a region that was flushed and hasn't been written since.
 
 ## Other rules that a user would notice
 - The tiebreaker forgets everything in a crash. After a restart it gives no new vote until it has heard from both servers.
@@ -24,6 +25,8 @@
 - `swap` does nothing unless the other disk is current.
 - `--blocks` above 10,000,000 is refused as a bad option.
 - The tiebreaker counts a server as connected from the news that their connection opened until the news that it closed. A report from an earlier connection doesn't clear the way for a takeover.
+- If an operator's `promote` meets a takeover that's under way on the same server, the takeover becomes the operator's promotion, and is granted or refused aloud. On the other server, it's two servers asking at once: with their link up both are refused, and the takeover is then tried again.
+- A server that returns may lead by itself, by the same rules as any secondary. So if it returns to find the primary cut off from both it and the tiebreaker, and `promote` would succeed, it takes over.
 - A `demote` that's refused doesn't keep a server from taking over, and a `promote` that's refused doesn't free one that was demoted.
 - The `failover on` that begins `random --failover` isn't one of its `--steps`.
 - A write that was never acknowledged may survive or be undone. Either way, both disks end up agreeing on it.
@@ -34,6 +37,7 @@
 - Within one generation, the source is the disk that isn't outdated, or else the primary, or else the one with marks, or else a.
 - Two servers that ask each other for promotion at once are both refused. A restarted server is a secondary.
 - Writes go on during a copy. A write waits if it needs a place in the journal and every region there has a write in flight, and later writes wait behind it.
+- A flush is one disk update, however many regions it drops, and none if it drops nothing. It sends no packet, and changes no role, mark or block.
 - A single block or metadata update is never torn, and a disk loses nothing in a crash.
 - `crash a after 2` may be given while a is down. It replaces any earlier count, and a crash or a swap calls it off.
 - A command that can't apply, such as a write to a server that's down, is reported in the transcript, and the run goes on. Repeating `hold`, `release` or `failover off` is silent. A malformed script isn't played at all.
