@@ -45,7 +45,7 @@ The machines' rules are in src/server.stet and its parts, src/tiebreaker.stet an
 - No acknowledged write is lost. There's always a disk in the newest generation, and each such disk holds every acknowledged write, or a later write to the same block.
 - No write is garbled or made up. Every write on a disk is one that a client gave to a primary, with the same number, block and text. So a rejected write is never stored.
 - Once one of the client's writes is acknowledged, no disk in the newest generation holds an earlier one of the client's in that block. The client keeps each write until it's finished, and sends it just as it was given.
- a copy. While both servers are in sync on an unbroken connection, their disks agree on every block that has no write in flight, and at most one of them is the primary.
+- The disks match after a copy. While both servers are in sync on an unbroken connection, their disks agree on every block that has no write in flight, and at most one of them is the primary.
 - The two servers are never both alone. Only a disk in the newest generation is alone, or is copied from.
 - Unless a disk is foreign, every block where the two differ is covered by a mark or a journal.
 - A foreign disk keeps all its data until an operator discards it. Until then, its server is never the primary, and takes no part in a copy.
