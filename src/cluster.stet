@@ -15,6 +15,7 @@ import ./volume { Block, Count, Geometry, Side, Write, WriteNumber }
 pub type Step =
   | promote(Side)
   | demote(Side)
+  | flush(Side)
   | failover(is_on: Bool)
   | write(Side, Block, value: Text)
   | crash(Node)
@@ -110,6 +111,7 @@ fn Cluster.begin(edit self, step: Step, edit log: List<Entry>) {
   match step {
     :promote(side) => @order(side, :promote, edit log)
     :demote(side) => @order(side, :demote, edit log)
+    :flush(side) => @order(side, :flush, edit log)
     :failover(is_on) => for side in Side.all { @set_failover(side, is_on, edit log) }
     :write(side, block, value) => @write(side, block, value, edit log)
     :crash(node) => if @check_running(node, edit log) { @crash(node, :crashed, edit log) }

@@ -109,6 +109,7 @@ fn actions() -> List<Step> {
   var steps = List<Step>()
   for side in Side.all {
     steps += [:promote(side), :demote(side), :write(side, 0, "x"), :swap(side), :discard(side)]
+    steps.push(:flush(side))
   }
 
   for node in Node.all { steps += [:crash(node), :restart(node)] }

@@ -33,6 +33,7 @@ pub type Decision =
   | activated(Region, retiring: Region?)
   | marked_in_flight(List<Block>)
   | marked_journal(List<Block>)
+  | flushed(List<Block>)
 
 pub table Delay | text: Str {
   no_backing    | "it has neither its peer nor the tiebreaker's backing"
@@ -70,6 +71,7 @@ pub table Mishap | text: Str {
   not_cut        | "has no cut cable to there"
   no_connection  | "has no connection to there"
   no_packet      | "has nothing to receive from there"
+  no_idle_region | "has nothing to drop from its journal"
 }
 
 pub data Entry { node: Node, decision: Decision }
@@ -112,6 +114,7 @@ fn describe(decision: Decision) -> Text {
     }
     :marked_in_flight(blocks) => "marks {list_blocks(blocks)}, for the writes in flight"
     :marked_journal(blocks) => "marks {list_blocks(blocks)}, from its journal"
+    :flushed(blocks) => "drops {list_blocks(blocks)} from its journal"
   }
 }
 

@@ -103,12 +103,17 @@ pub fn Disk.activate(edit self, region: Region, retiring: Region?) {
   @end_update()
 }
 
+pub fn Disk.retire(edit self, regions: Set<Region>) {
+  @journal.retain(active => not regions.has(active))
+  @end_update()
+}
+
 pub fn Disk.journaled_blocks(self) -> List<Block> {
   claim every block: Block {
     result.has(block) == (block < @geometry.blocks and @journal.has(@geometry.region_of(block)))
   }
 
-  @journal.sorted().flat_map(region => @geometry.blocks_in(region))
+  @geometry.blocks_in_all(@journal)
 }
 
 pub fn Disk.clear_journal(edit self) {

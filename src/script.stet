@@ -52,6 +52,7 @@ fn parse_step(words: [Str], geometry: Geometry) -> Step {
   match words {
     ["promote", name] => :promote(parse_side(name))
     ["demote", name] => :demote(parse_side(name))
+    ["flush", name] => :flush(parse_side(name))
     ["failover", "on"] => :failover(true)
     ["failover", "off"] => :failover(false)
     ["write", name, block, value] => {
@@ -116,6 +117,7 @@ fn format_step(step: Step) -> Text {
   match step {
     :promote(side) => "promote {side.name}"
     :demote(side) => "demote {side.name}"
+    :flush(side) => "flush {side.name}"
     :failover(true) => "failover on"
     :failover(false) => "failover off"
     :write(side, block, value) => "write {side.name} {block} {value}"

@@ -24,6 +24,8 @@ test problem_in {
   "crash"                            => :unknown_command
   "crash c"                          => :not_a_machine
   "crash t after 1"                  => :not_a_server
+  "flush t"                          => :not_a_server
+  "flush"                            => :unknown_command
   "crash a after 0"                  => :not_a_count
   "deliver a b 99999999999999999999" => :not_a_count
   "write a 15 x"                     => none

@@ -95,6 +95,7 @@ pub type Input =
   | ruling(Ruling)
   | promote
   | demote
+  | flush
   | discard
   | failover_set
   | write(Write)
@@ -178,6 +179,7 @@ pub fn Server.handle(edit self, input: Input, edit out: Outbox) {
   }
 
   @react(input, edit out)
+  if input is :flush { return }  // It sends nothing, and gives no waiting write a way forward.
   @finish_if_copied(edit out)
   @fill_vacancy(edit out)
   @report(edit out)
@@ -213,6 +215,7 @@ fn Server.react(edit self, input: Input, edit out: Outbox) {
     :ruling(ruling) => @hear_ruling(ruling, edit out)
     :promote => @promote(edit out)
     :demote => @demote(edit out)
+    :flush => @flush(edit out)
     :discard => @discard(edit out)
     :failover_set => {}
     :write(write) => @accept_write(write, edit out)

@@ -28,6 +28,15 @@ pub fn Geometry.blocks_in(self, region: Region) -> List<Block> {
   blocks
 }
 
+// The blocks come in order, even if the regions don't.
+pub fn Geometry.blocks_in_all(self, regions: [Region]) -> List<Block> {
+  claim every block: Block {
+    result.has(block) == (block < @blocks and regions.has(@region_of(block)))
+  }
+
+  regions.sorted().flat_map(region => @blocks_in(region))
+}
+
 // Writes are numbered from 1, in the order that clients make them.
 pub type WriteNumber = Size where it >= 1
 pub data Write { id: WriteNumber, block: Block, value: Text }

@@ -112,6 +112,14 @@ fn Server.idle_region(self) -> Region? {
   @disk.journal.first_where(region => not @in_flight.touches(region))
 }
 
+// A region with a write in flight stays, or a crash could leave a difference that nothing covers.
+fn Server.flush(edit self, edit out: Outbox) {
+  idle = @disk.journal.filter(region => not @in_flight.touches(region))
+  if idle.is_empty() { return out.decide(:ignored(:no_idle_region)) }
+  out.decide(:flushed(@disk.geometry.blocks_in_all(idle)))
+  @disk.retire(Set.of(idle))
+}
+
 fn Server.store_write(edit self, write: Write, edit out: Outbox) {
   @disk.store(write.block, :written(write))
   out.tell_peer(:write_stored(write))
