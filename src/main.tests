@@ -125,15 +125,21 @@ test "each sample story ends with matching disks" with scenarios {
   )
 }
 
-// The owner wrote these, to show how failover and the client behave.
+// The owner wrote these, to show how failover, the client and a flush behave. Each is on four
+// blocks, unless its first line has options.
 const transcripts = embed "../transcripts/"
 
 test "each saved transcript is what its commands print" with scenarios {
   with_tool(
     () => for (_, saved) in transcripts {
-      transcript = saved.utf8_lossy()
+      text = saved.utf8_lossy()
+      (options, transcript) = match text.cut('\n') {
+        (first, some(rest)) if first.starts_with("--") => (first, rest)
+        else => ("--blocks 4", text[..])
+      }
+
       commands = transcript.lines().filter_map(line => line.strip_prefix("> "))
-      expect run_command("--blocks 4 play", input: commands.join("\n"))
+      expect run_command("{options} play", input: commands.join("\n"))
         == CommandResult { stdout: transcript }
     }
   )
@@ -143,5 +149,14 @@ test "a client's write outside the volume is refused, and nothing is played" wit
   with_tool(() => {
     run = run_command("--blocks 4 play", input: "failover on\nwrite 3 x\nwrite 4 y\n")
     expect run.exit_code == 2 and run.stdout == "" and run.stderr.contains("line 3")
+  })
+}
+
+test "a flush of the tiebreaker is refused, and nothing is played" with scenarios {
+  with_tool(() => {
+    expect run_command("play", input: "promote a\nflush t\n") == CommandResult {
+      exit_code: 2,
+      stderr: "mirror: line 2: expected a server, which is a or b\n",
+    }
   })
 }
