@@ -6,13 +6,14 @@ import ./chaos
 import ./cluster { Step }
 import ./network { Node, Route, node_of, routes }
 import ./stories { Watched, steps_in }
-import ./volume { Geometry, Side }
+import ./volume { Count, Geometry, Side }
 
 data Budget {
   failures: Size = 0,
   orders: Size = 0,
   link_failures: Size = 0,  // These only strike the link between the servers.
   switches: Size = 0,       // Each turns failover on or off.
+  flushes: Size = 0,
 }
 
 fn Budget.after_failure(self) -> Budget { Budget { ..self, failures: @failures - 1 } }
@@ -98,6 +99,11 @@ fn successors(run: Watched, left: Budget) -> List<(Watched, Budget)> {
     steps += [(:failover(true), rest), (:failover(false), rest)]
   }
 
+  if left.flushes > 0 {
+    rest = Budget { ..left, flushes: left.flushes - 1 }
+    steps += Side.all.map(side => (Step.flush(side), rest))
+  }
+
   var found = steps.map(((step, budget)) => (after_step(run, step), budget))
   if left.failures == 0 { return found }
   for step in failures(run) { found.push((after_step(run, step), left.after_failure())) }
@@ -121,8 +127,8 @@ fn is_waiting_for_journal(run: Watched) -> Bool {
 data Reach { states: Int, waiting_for_journal: Int, led_by: [Int; 2] }
 
 // The client starts with `writes` writes, all to one block.
-fn explore(opening: Str, budget: Budget, writes: Size = 0) -> Reach {
-  geometry = Geometry { blocks: 2, region_size: 1, journal_size: 1 }
+fn explore(opening: Str, budget: Budget, writes: Size = 0, journal_size: Count = 1) -> Reach {
+  geometry = Geometry { blocks: 2, region_size: 1, journal_size }
   var start = Watched.new(geometry)
   for step in steps_in("{opening}; hold", geometry) { start.play(step) }
   for _ in 0..writes { start.submit(0) }
@@ -187,6 +193,12 @@ test "the rules hold through any failure and order, while a write waits for the 
   set_time_limit(1200s)
   reach = explore("promote a; hold; write a 0 x; write a 1 y", one_more)
   expect reach.states > 10_000 and reach.waiting_for_journal > 100
+}
+
+test "the rules hold through any failure, order and flush, with one region idle and one busy" {
+  set_time_limit(1200s)
+  opening = "promote a; write a 0 x; hold; write a 1 y"
+  expect explore(opening, Budget { ..one_more, flushes: 1 }, journal_size: 2).states > 10_000
 }
 
 test "with failover on, no three failures of the servers' link move the lead" {

@@ -1,4 +1,9 @@
-import ./stories { after, decided, disks, tell }
+import random
+import ./chaos
+import ./cluster { Cluster, Step }
+import ./decisions { Entry }
+import ./stories { Watched, after, decided, disks, tell }
+import ./volume { Block, Geometry, Side }
 
 const nothing_to_drop = "a: has nothing to drop from its journal, so nothing happens"
 
@@ -52,4 +57,76 @@ test "a flush doesn't disturb a copy" {
     "promote a; write a 4 x; cut a b; write a 0 y; hold; heal a b; deliver b a; deliver a b 2"
   expect decided(copying, "flush a; release")
     == ["a: drops blocks 4-5 from its journal"] + decided(copying, "release")
+}
+
+type Small = Int where 1 <= it <= 4
+
+// `random` never flushes, so these runs mix flushes into its steps.
+fn step_or_flush(cluster: Cluster, edit rng: random.Rng) -> Step {
+  if rng.below(6) == 0 {
+    :flush(Side.all[rng.below(2)])
+  } else {
+    chaos.next_step(cluster, edit rng)
+  }
+}
+
+test "the rules hold through random failures and flushes, and the cluster recovers" (
+  seed: u32,
+  region_size: Small,
+  journal_size: Small,
+  has_failover: Bool,
+) {
+  var run = Watched.new(Geometry { blocks: 7, region_size, journal_size }), rng = random.new(seed)
+  run.play(:failover(has_failover))
+  for _ in 0..400 {
+    run.play(step_or_flush(run.cluster, edit rng))
+    if rng.below(20) == 0 { run.submit(rng.below(7)) }
+  }
+
+  run.expect_recovery()
+}
+
+// How many writes are acknowledged, if the server is given one and the network settles.
+fn served(take cluster: Cluster, side: Side) -> Int {
+  for each in Side.all { _ = cluster.play(:crash_after(each, 1000)) }
+  log = cluster.play(:write(side, 0, "x")) + cluster.play(:release)
+  log.count(entry => entry.decision is :acknowledged(_, _))
+}
+
+test "in any state, a flush keeps the volume in service, and changes only the journal" (seed: u32) {
+  var cluster = after(""), rng = random.new(seed)
+  for _ in 0..200 {
+    for side in Side.all {
+      var flushed = copy cluster
+      log = flushed.play(:crash_after(side, 1000)) + flushed.play(:flush(side))
+      (was, now) = (cluster.server(side), flushed.server(side))
+      expect log.size == 1 and flushed.network == cluster.network
+      expect now.role == was.role and now.link == was.link and now.is_backed == was.is_backed
+      expect now.disk.marks == was.disk.marks and now.disk.blocks == was.disk.blocks
+      expect served(flushed, side) == served(cluster, side)
+    }
+
+    _ = cluster.play(step_or_flush(cluster, edit rng))
+  }
+}
+
+// Follows the blocks that a server has flushed, and hasn't written near since. By the time that it
+// restarts, every write that it began has been acknowledged or abandoned.
+fn follow(edit flushed: Set<(Side, Block)>, entry: Entry) {
+  side = entry.node.side else return
+  match entry.decision {
+    :flushed(blocks) => for block in blocks { flushed.add((side, block)) }
+    :acknowledged(write, _) | :abandoned(write) => {
+      flushed.retain(((owner, block)) => owner != side or block / 2 != write.block / 2)
+    }
+    :marked_journal(blocks) => { expect not blocks.any(block => flushed.has((side, block))) }
+    else => {}
+  }
+}
+
+test "a restart marks nothing for a region that was flushed and not written since" (seed: u32) {
+  var cluster = after(""), rng = random.new(seed), flushed = Set<(Side, Block)>()
+  for _ in 0..1000 {
+    for entry in cluster.play(step_or_flush(cluster, edit rng)) { follow(edit flushed, entry) }
+  }
 }
