@@ -102,6 +102,7 @@ fn Cluster.begin(edit self, step: Step, edit log: List<Entry>) {
     if step is :crash(node) { watch.any_machine_may_crash(old self, old log, node) }
     if step is :promote(side) { watch.orders_are_expected(old self, old log, side, :promote) }
     if step is :demote(side) { watch.orders_are_expected(old self, old log, side, :demote) }
+    if step is :flush(side) { watch.orders_are_expected(old self, old log, side, :flush) }
     if step is :discard(side) { watch.orders_are_expected(old self, old log, side, :discard) }
     if step is :crash_after(_, _) | :hold | :release {
       watch.settings_are_ignored(self, old self, log)
