@@ -42,7 +42,7 @@ A run starts with the disks in sync, no primary, and failover off. Each line has
 The machines' rules are in src/server.stet and its parts, src/tiebreaker.stet and src/history.stet, and the client's are in src/client.stet. NOTES.md has the rules that must always hold, and the choices made where the spec is silent.
 
 ## What's proved, and what isn't
-**Proved of the three machines together,** after every step of any run, with or without failover and the client, for any size of volume (src/rules.stet):
+**Proved of the three machines together,** after every step of any run, with or without failover, the client and flushes, for any size of volume (src/rules.stet):
 - No acknowledged write is lost. There's always a disk in the newest generation, and each such disk holds every acknowledged write, or a later write to the same block.
 - No write is garbled or made up. Every write on a disk is one that a client gave to a primary, with the same number, block and text. So a rejected write is never stored.
 - Once one of the client's writes is acknowledged, no disk in the newest generation holds an earlier one of the client's in that block. The client keeps each write until it's finished, and sends it just as it was given.
@@ -57,6 +57,8 @@ The machines' rules are in src/server.stet and its parts, src/tiebreaker.stet an
 - A source adds the target's marks to its own, and finishes only when none is left. It clears a mark only when the target says that it has stored the block, and a target only says that once it has.
 - A mirrored write is acknowledged only when the peer says that it has stored that write, and the peer only says that once it has.
 - The primary puts a client's write on its own disk only where a mark or the journal covers it. The journal covers every write in flight. Recalling those writes marks them, and recovering from a crash leaves covered whatever was covered.
+- A flush leaves in the journal just the regions that have a write in flight. It sends nothing, and changes no role, backing, mark, block or pending write.
+- A region only enters the journal as a write to it begins, and recovering from a crash marks no block outside the journal's regions.
 - A server writes alone only as a backed primary whose disk records that it's alone.
 - A server that's stopped for an operator changes no block of a foreign disk.
 - The tiebreaker backs only a server that has its vote, or that reports being alone already. Until it crashes, it never moves a vote within a generation, and it doesn't vote before it has heard from both servers.
@@ -75,7 +77,9 @@ An audit also watches every run, and shares none of the rules that it judges. It
 - That failures of the servers' link never move the lead from a primary that keeps the tiebreaker. The tiebreaker's part in that is proved, as above.
 - That failover leaves no server waiting that could lead, that a demotion lasts as long as it should, and that nobody takes over while failover is off.
 - That the client picks the right server and moment, that only an acknowledgement of its own sending finishes a write, and that it has none left after the repairs.
+- That a flush is one disk update or none, and that the cluster takes writes after it just as before.
+- That over a whole run, a restart marks nothing for a region that was flushed and not written since. Each server's steps toward that are proved, as above.
 - That the transcript and the picture of the disks say what happened.
 - That the audit notices a broken rule, and that the command then says so and exits with 1.
 
-Tests apply the audit after every step of random runs, and to every order of events in a two-block cluster, with up to two failures, or one failure and two orders or writes to either block. With failover on, they try every order of events with three failures of the servers' link, any two failures, one failure while the client writes, or four orders and three changes of the setting. Whenever the network is quiet, they check that `promote` would find nobody waiting.
+Tests apply the audit after every step of random runs, and to every order of events in a two-block cluster, with up to two failures, or one failure and two orders or writes to either block, or one failure, one order and a flush while a write is in flight. With failover on, they try every order of events with three failures of the servers' link, any two failures, one failure while the client writes, or four orders and three changes of the setting. Whenever the network is quiet, they check that `promote` would find nobody waiting.

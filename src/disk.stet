@@ -108,6 +108,15 @@ pub fn Disk.retire(edit self, regions: Set<Region>) {
   @end_update()
 }
 
+// Any update also brings a power cut nearer.
+pub spec fn Disk.differs_only_in_journal(self, other: Disk) -> Bool {
+  identical(self, Disk {
+    ..other,
+    journal: @journal,
+    updates_until_power_cut: @updates_until_power_cut,
+  })
+}
+
 pub fn Disk.journaled_blocks(self) -> List<Block> {
   claim every block: Block {
     result.has(block) == (block < @geometry.blocks and @journal.has(@geometry.region_of(block)))

@@ -178,6 +178,11 @@ pub fn Server.handle(edit self, input: Input, edit out: Outbox) {
       and (@disk.history == old @disk.history or input is :discard)
   }
 
+  claim if input is :flush { @has_only_flushed(out, old self) }
+
+  // Only a write brings a region into the journal, so one that was flushed stays out until then.
+  claim @has_only_journaled_writes(old self, succeeds)
+
   @react(input, edit out)
   if input is :flush { return }  // It sends nothing, and gives no waiting write a way forward.
   @finish_if_copied(edit out)
@@ -194,6 +199,8 @@ fn Server.react(edit self, input: Input, edit out: Outbox) {
   }
 
   claim @keeps_its_word(out, old self, input)
+  claim every region in @disk.journal { (old @disk).journal.has(region) }
+  claim if input is :flush { @has_only_flushed(out, old self) }
 
   // If the power fails, `handle` goes no further, so this ends its proof.
   claim every block in 0..@disk.geometry.blocks {
@@ -229,6 +236,7 @@ fn Server.hear_peer(edit self, message: PeerMessage, edit out: Outbox) {
   }
 
   claim @keeps_its_word(out, old self, :from_peer(message))
+  claim every region in @disk.journal { (old @disk).journal.has(region) }
 
   match (@link, message) {
     (:comparing, :hello(theirs)) => @compare(theirs, edit out)

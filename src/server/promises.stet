@@ -59,3 +59,26 @@ spec fn Server.spares_a_foreign_disk(self, was: Server, input: Input) -> Bool {
     @disk.blocks == was.disk.blocks and (@disk.history == was.disk.history or input is :discard)
   }
 }
+
+// A flush leaves just the regions that have a write in flight. It sends nothing, and changes
+// nothing else but the count of updates before a power cut.
+spec fn Server.has_only_flushed(self, out: Outbox, was: Server) -> Bool {
+  out.to_peer.size == 0
+    and out.to_tiebreaker is none
+    and identical(self, Server { ..was, disk: @disk })
+    and @disk.differs_only_in_journal(was.disk)
+    and every region: Region {
+      @disk.journal.has(region) == was.in_flight.writes.any(each => each.region == region)
+    }
+}
+
+// A region that's new in the journal has a write in flight, or the power failed as one began.
+spec fn Server.has_only_journaled_writes(self, was: Server, has_power: Bool) -> Bool {
+  every region in @disk.journal {
+    was.disk.journal.has(region)
+      or @in_flight.writes.any(each => each.region == region)
+      or (not has_power
+        and @waiting.first() is some(write)
+        and @disk.geometry.region_of(write.block) == region)
+  }
+}

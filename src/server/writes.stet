@@ -12,6 +12,7 @@ fn Server.accept_write(edit self, write: Write, edit out: Outbox) {
 // Starts waiting writes in order, and returns what holds up the rest, if any are left.
 fn Server.start_writes(edit self, edit out: Outbox) -> Delay? {
   claim @has_only_started_writes(out, old self, old out)
+  claim @has_only_journaled_writes(old self, succeeds)
   claim every block in 0..@disk.geometry.blocks {
     @has_gone_on((old self).turn(old out, block), out, block, succeeds)
   }
@@ -24,6 +25,7 @@ fn Server.start_writes(edit self, edit out: Outbox) -> Delay? {
 
   while @waiting.first() is some(write) {
     invariant @has_only_started_writes(out, old self, old out)
+    invariant @has_only_journaled_writes(old self, true)
     invariant every block in 0..@disk.geometry.blocks {
       @has_gone_on((old self).turn(old out, block), out, block, true)
     }
@@ -37,6 +39,7 @@ fn Server.start_writes(edit self, edit out: Outbox) -> Delay? {
 fn Server.start_write(edit self, write: Write, edit out: Outbox) -> Delay? {
   proved require @waiting.first() == write
   claim @has_only_started_writes(out, old self, old out)
+  claim @has_only_journaled_writes(old self, succeeds)
   claim every block in 0..@disk.geometry.blocks {
     @has_gone_on((old self).turn(old out, block), out, block, succeeds)
   } by {
@@ -114,6 +117,9 @@ fn Server.idle_region(self) -> Region? {
 
 // A region with a write in flight stays, or a crash could leave a difference that nothing covers.
 fn Server.flush(edit self, edit out: Outbox) {
+  proved require out.is_empty()
+  claim @has_only_flushed(out, old self)
+
   idle = @disk.journal.filter(region => not @in_flight.touches(region))
   if idle.is_empty() { return out.decide(:ignored(:no_idle_region)) }
   out.decide(:flushed(@disk.geometry.blocks_in_all(idle)))
@@ -187,6 +193,9 @@ fn Server.recover(edit self, edit out: Outbox) {
   claim every block: Block {
     if block < @disk.geometry.blocks and (old @disk).is_covered(block) { @disk.is_covered(block) }
   }
+
+  // It marks no block whose region isn't in the journal.
+  claim every block in @disk.marks { (old @disk).is_covered(block) }
 
   blocks = @disk.journaled_blocks()
   if blocks.is_empty() { return }
