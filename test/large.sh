@@ -47,3 +47,15 @@ done
 "$PROGRAM" play story > out
 grep -q '200,000 acknowledged writes' out
 expect_match
+
+# A flush of the largest volume, all of which is in the journal, leaves a restart nothing to copy.
+{
+  echo 'promote a'
+  seq -f 'write a %.0f x' 0 1000 9999999
+  printf 'flush a\ncrash a\nrestart a\n'
+} > story
+"$PROGRAM" --blocks 10000000 --region-size 1000 --journal-size 10000 play story |
+  grep -E '^  a: (drops|marks|copies)|^audit' > out
+grep -q 'a: drops blocks 0-9999999 from its journal$' out
+grep -q 'a: copies no blocks$' out
+expect_match
