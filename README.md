@@ -17,7 +17,7 @@ A run starts with the disks in sync, no primary, and failover off. Each line has
 | Command | What happens |
 |-|-|
 | `promote a`, `demote a` | An operator asks a server to become the primary, or to stop |
-| `flush a` | The server drops every region from its journal, except one that has a write in flight, so that a restart needn't copy them. It does so at once, even if the network is held |
+| `flush a` | The server drops the regions in its journal at once, even if the network is held, so that a restart needn't copy them. Any region with a write in flight stays |
 | `failover on`, `failover off` | Both servers may take the lead by themselves, or may not. The setting survives crashes and swaps |
 | `write a 3 text` | One word for block 3 is sent to a, once |
 | `write 3 text` | The office's client gets that write, and sends it until it's acknowledged |
