@@ -43,11 +43,11 @@ The machines' rules are in src/server.stet and its parts, src/tiebreaker.stet an
 
 ## What's proved, and what isn't
 **Proved of the three machines together,** after every step of any run, with or without failover, the client and flushes, for any size of volume (src/rules.stet):
-- No acknowledged write is lost. There's always a disk in the newest generation, and each such disk holds every acknowledged write, or a later write to the same block.
+- No acknowledged write is lost. There's always a disk in the newest generation, and each such disk holds every acknowledged write, or a later write to the same block. The later one may never have been acknowledged.
 - No write is garbled or made up. Every write on a disk is one that a client gave to a primary, with the same number, block and text. So a rejected write is never stored.
-- Once one of the client's writes is acknowledged, no disk in the newest generation holds an earlier one of the client's in that block. The client keeps each write until it's finished, and sends it just as it was given.
+- Once one of the client's writes is acknowledged, no disk in the newest generation holds an earlier one of the client's in that block. The client sends its writes in order, and just as they were given.
 - The disks match after a copy. While both servers are in sync on an unbroken connection, their disks agree on every block that has no write in flight, and at most one of them is the primary.
-- The two servers are never both alone. Only a disk in the newest generation is alone, or is copied from.
+- The two servers never both carry on alone. Only a disk in the newest generation is used alone, or is copied from.
 - Unless a disk is foreign, every block where the two differ is covered by a mark or a journal.
 - A foreign disk keeps all its data until an operator discards it. Until then, its server is never the primary, and takes no part in a copy.
 
@@ -56,16 +56,16 @@ The machines' rules are in src/server.stet and its parts, src/tiebreaker.stet an
 - The plan for a copy never overwrites a generation that its source hasn't been through, and stops if the histories have nothing in common. A disk that's ahead, and isn't outdated, is the source.
 - A source adds the target's marks to its own, and finishes only when none is left. It clears a mark only when the target says that it has stored the block, and a target only says that once it has.
 - A mirrored write is acknowledged only when the peer says that it has stored that write, and the peer only says that once it has.
-- The primary puts a client's write on its own disk only where a mark or the journal covers it. The journal covers every write in flight. Recalling those writes marks them, and recovering from a crash leaves covered whatever was covered.
+- The primary puts a client's write on its own disk only where a mark or the journal covers it. The journal covers every write in flight. Losing the peer marks those writes' blocks, and recovering from a crash leaves covered whatever was covered.
 - A flush leaves in the journal just the regions that have a write in flight. It sends nothing, and changes no role, backing, mark, block or pending write.
 - A region only enters the journal as a write to it begins, and recovering from a crash marks no block outside the journal's regions.
-- A server writes alone only as a backed primary whose disk records that it's alone.
+- A server writes alone only if it's the primary, the tiebreaker has backed it, and its disk records that it's alone.
 - A server that's stopped for an operator changes no block of a foreign disk.
 - The tiebreaker backs only a server that has its vote, or that reports being alone already. Until it crashes, it never moves a vote within a generation, and it doesn't vote before it has heard from both servers.
-- The tiebreaker neither votes for a takeover nor backs one while it counts the other server as connected, unless that one's report is a secondary's without its peer.
-- A secondary only takes the lead on a ruling if that backs a takeover. A server that's recorded as demoted neither does that, nor asks its peer for the lead by itself.
+- The tiebreaker neither votes for a takeover nor backs one while it counts the other server as connected, unless that server last reported being a secondary without its peer.
+- Without an operator's `promote`, a secondary takes the lead on the tiebreaker's word only if that backs a takeover. While a server counts itself as demoted, it neither takes over that way, nor asks its peer for the lead by itself.
 
-**Where the proofs stop.** They cover the failures that a script can cause, so not a torn update, a damaged message or the loss of the only current disk. They're about the simulated machines, and not the reading of a script or the printing of a transcript. And they only say that no harm is done, which would also be true of servers that refused everything.
+**Where the proofs stop.** They cover the failures that a script can cause, so not a torn update, a damaged message or the loss of the only current disk. They're about the simulated machines. Reading a script, passing each command on to the machine that it names, and printing the transcript are only tested. And the proofs only say that no harm is done, which would also be true of servers that refused everything.
 
 **Checked at run time.** The proofs rely on a few checks, which end the run if they fail: that each message suits its receiver's state, that a peer answers writes in order, and that a history is in order. It's only tested that they never fail.
 
@@ -74,9 +74,9 @@ An audit also watches every run, and shares none of the rules that it judges. It
 **Only tested:**
 - That there's always a disk that's neither outdated nor behind. That disk may still have to wait for its peer before it can lead (NOTES.md).
 - That a repaired cluster finishes its copy, and takes writes again.
-- That failures of the servers' link never move the lead from a primary that keeps the tiebreaker. The tiebreaker's part in that is proved, as above.
+- That failures of the servers' link never move the lead from a primary that keeps the tiebreaker. The tiebreaker's part in that is proved, as above, but not that a primary always reports itself as one.
 - That failover leaves no server waiting that could lead, that a demotion lasts as long as it should, and that nobody takes over while failover is off.
-- That the client picks the right server and moment, that only an acknowledgement of its own sending finishes a write, and that it has none left after the repairs.
+- That the client keeps each write until that very write is acknowledged, picks the right server and moment to send it, and has none left after the repairs.
 - That a flush is one disk update or none, and that the cluster takes writes after it just as before.
 - That over a whole run, a restart marks nothing for a region that was flushed and not written since. Each server's steps toward that are proved, as above.
 - That the transcript and the picture of the disks say what happened.
