@@ -160,3 +160,40 @@ test "a flush of the tiebreaker is refused, and nothing is played" with scenario
     }
   })
 }
+
+test "a script whose lines end in a bare CR is played, even after a comment" with scenarios {
+  transcript = """
+    > promote a
+      a: becomes the primary
+    > write a 0 x
+      a: adds region 0 to its journal
+      a: acknowledges write 1 (block 0 = x), which is on both disks
+
+    a: primary, in sync; history g0a g1a; journal blocks 0-3
+    b: secondary, in sync; history g0a g1a
+    t: no vote given
+    block  0  1  2  3
+    a      x  .  .  .
+    b      x  .  .  .
+    audit: every rule held; 1 acknowledged write, none lost; the disks match
+
+    """
+  with_tool(() => {
+    scenarios.write_file("story", "# One write.\rpromote a\rwrite a 0 x\r")
+    expect run_command("--blocks 4 play story") == CommandResult { stdout: transcript }
+  })
+}
+
+test "a script may mix its line endings, and each counts once in a line's number" with scenarios {
+  with_tool(() => {
+    mixed = "promote a # lead\rwrite a 0 x\r\n\n\r# next\rwrite a 1 y"
+    run = run_command("--blocks 4 play", input: mixed)
+    expect run == run_command("--blocks 4 play", input: "promote a\nwrite a 0 x\nwrite a 1 y\n")
+    expect run.stdout.ends_with("2 acknowledged writes, none lost; the disks match\n")
+    expect run_command("--blocks 4 play", input: "# one\rpromote a\r\n\n\rpromote t\n")
+      == CommandResult {
+        exit_code: 2,
+        stderr: "mirror: line 5: expected a server, which is a or b\n",
+      }
+  })
+}
