@@ -46,3 +46,38 @@ expect parse(concat(["hold\n\n", [0xff]]), Geometry {}) fails BadLine {
 }
 
 expect parse("\u{feff}show", Geometry {}) == [:show]
+
+table Ending | text: Str {
+  lf         | "\n"
+  crlf       | "\r\n"
+  cr         | "\r"
+}
+
+table Line  | text: Str     | command: Command? {
+  empty     | ""            | none
+  comment   | "# show"      | none
+  plain     | "show"        | :show
+  commented | "hold # show" | :step(:hold)
+}
+
+test "every line is read, and counted once, however each one ends" (lines: List<(Line, Ending)>) {
+  var script = ""
+  for (line, ending) in lines {
+    // Without the space, these two endings would be one CRLF.
+    if script.ends_with("\r") and line is :empty and ending is :lf { script.add(" ") }
+    script.add("{line.text}{ending.text}")
+  }
+
+  expect parse(script, Geometry {}) == lines.filter_map(((line, _)) => line.command)
+  expect parse("{script}explode", Geometry {}) fails BadLine {
+    number: lines.size + 1,
+    problem: :unknown_command,
+  }
+}
+
+test "no character but LF and CR ends a line" {
+  for code in 0..=0x10ffff {
+    c = Char.of(u32(code)) else continue
+    expect parse("# a comment{c}show", Geometry {}) == if c is '\n' | '\r' { [:show] } else { [] }
+  }
+}
