@@ -15,6 +15,7 @@
 9. Once one of the client's writes is acknowledged, an earlier one of the client's never replaces it.
 10. A flush never takes the volume out of service, and never clears a mark.
 11. A restart marks no block on account of a region that was flushed and hasn't been written since.
+12. A script plays the same, whichever line endings it has.
 
 ## Other rules that a user would notice
 - The tiebreaker forgets everything in a crash. After a restart it gives no new vote until it has heard from both servers.

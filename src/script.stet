@@ -21,10 +21,11 @@ pub data BadLine { number: Int, problem: Problem }
 
 const byte_order_mark = "\u{feff}"
 
-// The whole script is checked before any of it is played.
+// The whole script is checked before any of it is played. A line ends at LF, CRLF or a bare CR.
 pub fn parse(script: [u8], geometry: Geometry) -> List<Command> {
+  text = script.strip_prefix(byte_order_mark) else script
   var commands = List<Command>(), number = 0
-  for line in (script.strip_prefix(byte_order_mark) else script).split('\n') {
+  for line in text.replace("\r\n", "\n").replace("\r", "\n").split('\n') {
     number += 1
     command = parse_line(line, geometry) catch problem { fail BadLine { number, problem } }
     if command is some(found) { commands.push(found) }
