@@ -24,6 +24,9 @@ pub type Disk {
 }
   claim @blocks.size == @geometry.blocks
 
+  // allow(slow-guard): only a test writes a disk as JSON, and nothing reads one
+  claim every region in @journal { @journal.count(each => each == region) == 1 }
+
 pub Disk is Json
 
 // One half of a new volume.
@@ -97,7 +100,11 @@ pub fn Disk.marked_blocks(self) -> List<Block> {
   @marks.keys().sorted()
 }
 
+pub fn Disk.is_journal_full(self) -> Bool { @journal.size >= @geometry.journal_size }
+
 pub fn Disk.activate(edit self, region: Region, retiring: Region?) {
+  proved require not @journal.has(region)
+
   @journal.retain(active => active != retiring)
   @journal.push(region)
   @end_update()

@@ -11,6 +11,7 @@ pub type Flight {
 }
   claim every region, count in @counts { count == @writes.count(each => each.region == region) }
   claim @writes.all(each => @counts.has(each.region))
+  claim every _, count in @counts { count > 0 }
 
 pub Flight is Json
 
@@ -27,6 +28,11 @@ pub fn Flight.touches(self, region: Region) -> Bool {
 
   @counts.get(region) is some(count) and count > 0
 }
+
+// The regions that it touches.
+pub spec fn Flight.regions(self) -> [Region] { @counts.keys() }
+
+pub fn Flight.region_count(self) -> Size { @counts.size }
 
 pub fn Flight.add(edit self, take write: Write, region: Region) {
   @writes.push_back(Flying { write, region })

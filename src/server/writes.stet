@@ -105,10 +105,9 @@ fn Server.mirror(edit self, write: Write, edit out: Outbox) -> Bool {
   }
 
   region = @disk.geometry.region_of(write.block)
+  if not @has_room_for(region) { return false }
   if not @disk.journal.has(region) {
-    is_full = @disk.journal.size >= @disk.geometry.journal_size
-    retiring = if is_full { @idle_region() } else { none }
-    if is_full and retiring is none { return false }
+    retiring = if @disk.is_journal_full() { @idle_region() } else { none }
     out.decide(:activated(region, retiring))
     @disk.activate(region, retiring)
   }
@@ -117,6 +116,23 @@ fn Server.mirror(edit self, write: Write, edit out: Outbox) -> Bool {
   @in_flight.add(write, region)
   out.tell_peer(:write(write))
   true
+}
+
+// The journal has every busy region, so counting those tells whether it has an idle one.
+fn Server.has_room_for(self, region: Region) -> Bool {
+  claim result
+      == (@disk.journal.has(region)
+        or not @disk.is_journal_full()
+        or @idle_region() is not none) by {
+    pigeonhole(@in_flight.regions(), each => each, @disk.journal)
+    if @idle_region() is none {
+      pigeonhole(@disk.journal, each => each, @in_flight.regions())
+    }
+  }
+
+  not @disk.is_journal_full()
+    or @in_flight.region_count() < @disk.journal.size
+    or @in_flight.touches(region)
 }
 
 // The oldest active region that has no write in flight.
