@@ -44,3 +44,22 @@ measure story "$ending" --blocks 1000000 --region-size 50 --journal-size 8
 usual=$took
 measure story "$ending" --blocks 1000000 --region-size 50 --journal-size 5000
 expect_about "$usual" 'a copy of marked blocks while writes are held'
+
+# The leader's journal has every region, and the run ends before the discarded disk gets a block.
+end_after_discard() {
+  local leader=$1 other=$2 interruption=$3
+  echo "promote $leader"
+  seq -f "write $leader %.0f x" 0 25 1999999
+  printf '%s\n' "crash $other" "swap $other" "restart $other" "${interruption/OTHER/$other}"
+  echo "discard $other"
+}
+
+ending='80,000 acknowledged writes, none lost; the disks differ'
+for interruption in 'crash OTHER after 1' hold; do
+  end_after_discard b a "$interruption" > story
+  measure story "$ending" --blocks 2000000 --region-size 25 --journal-size 80000
+  usual=$took
+  end_after_discard a b "$interruption" > story
+  measure story "$ending" --blocks 2000000 --region-size 25 --journal-size 80000
+  expect_about "$usual" "$interruption, and a discard"
+done
