@@ -1,5 +1,6 @@
 // Watches a cluster from outside, and checks the rules in NOTES.md. It works from the decisions and
 // the disks, and calls none of the rules that it judges.
+import cost
 import json { Json }
 import ./cluster { Cluster, Step }
 import ./decisions { Decision, Entry }
@@ -86,11 +87,13 @@ pub fn Audit.inspect(self, cluster: Cluster) {
 
   is_at_rest =
     cluster.a.link is :in_sync and cluster.b.link is :in_sync and cluster.network.is_quiet()
+  var differences = List<Block>()
   for block in 0..a.blocks.size {
-    if a.blocks[block] == b.blocks[block] { continue }
-    if is_at_rest { fail Breach.disks_differ }
-    if not remembers(a, block) and not remembers(b, block) { fail Breach.hidden_difference }
+    if a.blocks[block] != b.blocks[block] { differences.push(block) }
   }
+
+  if is_at_rest and not differences.is_empty() { fail Breach.disks_differ }
+  if not are_remembered(differences, a, b) { fail Breach.hidden_difference }
 }
 
 // Whether it still has the data and the history that it had when it was swapped in.
@@ -113,6 +116,16 @@ fn Audit.check_writes(self, disk: Disk) {
       fail Breach.write_lost
     }
   }
+}
+
+fn are_remembered(blocks: [Block], a: Disk, b: Disk) -> Bool {
+  require a.geometry == b.geometry
+  claim result == every block in blocks { a.is_covered(block) or b.is_covered(block) }
+
+  // Its time goes by the sum of the blocks and the journals, and never by their product.
+  claim cost.steps() <= 20 * (1 + blocks.size + a.journal.size + b.journal.size)
+
+  blocks.all(block => remembers(a, block) or remembers(b, block))
 }
 
 fn remembers(disk: Disk, block: Block) -> Bool {

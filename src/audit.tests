@@ -1,6 +1,7 @@
 // The real rules never breach the audit, so these tests feed it false reports.
 import ./history { Generation }
 import ./network { Node }
+import ./server { Server }
 import ./stories { after }
 import ./tiebreaker { Ruling }
 import ./volume { Write }
@@ -62,4 +63,27 @@ test "it notices a copy onto a foreign disk" {
 test "it notices a disk that's discarded without an operator's order" {
   step = each(Step.release, :discard(:a))
   expect hearing([(:b, :swapped), (:b, :discarded)], step) fails :unrelated_copied
+}
+
+test "it notices a difference, unless a mark or a journal on either disk covers it" {
+  var cluster = after("crash a; crash b")
+  side = each(Side.all)
+  var disk = copy cluster.server(side).disk
+  disk.store(3, :written(Write { id: 1, block: 3, value: "x" }))
+  disk.mark([2])
+  disk.activate(0, none)
+  cluster.server(side) = Server.new(side, disk)
+  expect Audit.new().inspect(cluster) fails :hidden_difference
+
+  keeper = each(Side.all)
+  disk = cluster.server(keeper).disk
+  if each(true, false) { disk.mark([3]) } else { disk.activate(1, none) }
+  cluster.server(keeper) = Server.new(keeper, disk)
+  expect Audit.new().inspect(cluster) succeeds
+}
+
+test "it notices any difference between disks that are in sync and at rest" {
+  var cluster = after("promote a; write a 3 x")
+  cluster.server(:b) = after("").b
+  expect Audit.new().inspect(cluster) fails :disks_differ
 }
