@@ -5,7 +5,7 @@ import json { Json }
 import ./cluster { Cluster, Step }
 import ./decisions { Decision, Entry }
 import ./disk { Disk }
-import ./volume { Block, Side }
+import ./volume { Block, Region, Side }
 
 pub table Breach    | text: Str {
   write_lost        | "an acknowledged write is missing from a current disk"
@@ -125,9 +125,32 @@ fn are_remembered(blocks: [Block], a: Disk, b: Disk) -> Bool {
   // Its time goes by the sum of the blocks and the journals, and never by their product.
   claim cost.steps() <= 20 * (1 + blocks.size + a.journal.size + b.journal.size)
 
-  blocks.all(block => remembers(a, block) or remembers(b, block))
-}
+  var unmarked = Set<Region>()
+  for at, block in blocks {
+    invariant every each in blocks[..at] {
+      a.marks.has(each) or b.marks.has(each) or unmarked.has(a.geometry.region_of(each))
+    }
 
-fn remembers(disk: Disk, block: Block) -> Bool {
-  disk.marks.has(block) or disk.journal.has(block / disk.geometry.region_size)
+    invariant every region in unmarked {
+      any each in blocks {
+        not a.marks.has(each) and not b.marks.has(each) and a.geometry.region_of(each) == region
+      }
+    }
+
+    if not a.marks.has(block) and not b.marks.has(block) {
+      unmarked.add(block / a.geometry.region_size)
+    }
+  }
+
+  spec needed = unmarked
+  journaled = a.journal + b.journal
+  for at, region in journaled {
+    invariant every each: Region {
+      unmarked.has(each) == (needed.has(each) and not journaled[..at].has(each))
+    }
+
+    unmarked.swap_remove(region)
+  }
+
+  unmarked.is_empty()
 }
