@@ -197,3 +197,38 @@ test "a script may mix its line endings, and each counts once in a line's number
       }
   })
 }
+
+test "a value that would look blank, empty or foreign is refused, as . is" with scenarios {
+  with_tool(() => {
+    script = each("promote a\nwrite a 0 \u{200b}\n", "failover on\nwrite 0 .\u{200b}\n")
+    expect run_command("--blocks 4 play", input: script) == CommandResult {
+      exit_code: 2,
+      stderr: "mirror: line 2: a value must be printable, and can't be . or ?\n",
+    }
+  })
+}
+
+test "any other value keeps its characters that take no column" with scenarios {
+  transcript = """
+    > promote a
+      a: becomes the primary
+    > write a 0 e\u{301}
+      a: adds region 0 to its journal
+      a: acknowledges write 1 (block 0 = e\u{301}), which is on both disks
+    > write a 1 x\u{200b}
+      a: acknowledges write 2 (block 1 = x\u{200b}), which is on both disks
+
+    a: primary, in sync; history g0a g1a; journal blocks 0-3
+    b: secondary, in sync; history g0a g1a
+    t: no vote given
+    block  0  1  2  3
+    a      e\u{301}  x\u{200b}  .  .
+    b      e\u{301}  x\u{200b}  .  .
+    audit: every rule held; 2 acknowledged writes, none lost; the disks match
+
+    """
+  with_tool(() => {
+    script = "promote a\nwrite a 0 e\u{301}\nwrite a 1 x\u{200b}\n"
+    expect run_command("--blocks 4 play", input: script) == CommandResult { stdout: transcript }
+  })
+}
