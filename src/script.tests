@@ -1,3 +1,5 @@
+import unicode
+
 test "blank lines, comments and spacing are ignored" {
   expect parse("# a story\r\n\n  crash\tt  # oops\r\nshow", Geometry {})
     == [:step(:crash(:t)), :show]
@@ -79,5 +81,49 @@ test "no character but LF and CR ends a line" {
   for code in 0..=0x10ffff {
     c = Char.of(u32(code)) else continue
     expect parse("# a comment{c}show", Geometry {}) == if c is '\n' | '\r' { [:show] } else { [] }
+  }
+}
+
+// `drawn` is what the picture gives a column to.
+table Piece          | text: Str  | drawn: Str {
+  dot                | "."        | "."
+  question_mark      | "?"        | "?"
+  letter             | "x"        | "x"
+  no_break_space     | "\u{a0}"   | "\u{a0}"
+  soft_hyphen        | "\u{ad}"   | "\u{ad}"
+  wide_filler        | "\u{3164}" | "\u{3164}"
+  zero_width_space   | "\u{200b}" | ""
+  joiner             | "\u{200d}" | ""
+  accent             | "\u{301}"  | ""
+  hangul_vowel       | "\u{1161}" | ""
+  variation_selector | "\u{fe0f}" | ""
+  byte_order_mark    | "\u{feff}" | ""
+}
+
+type Pieces = List<Piece> where 1 <= it.size <= 4
+
+test "a value is refused if it's drawn as nothing, . or ?, and else kept whole" (pieces: Pieces) {
+  value = pieces.map(piece => piece.text).join("")
+  drawn = pieces.map(piece => piece.drawn).join("")
+  for line in ["write a 0 {value}", "write 0 {value}"] {
+    if drawn is "" | "." | "?" {
+      expect problem_in(line) == :bad_value
+    } else {
+      expect parse(line, Geometry {}).map(format) == [line]
+    }
+  }
+}
+
+// Whether it widens its column, in a table like the picture's.
+fn takes_a_column(c: Char) -> Bool {
+  not unicode.format_table([["{c}", "|"], ["", "|"]], []).ends_with("\n  |\n")
+}
+
+test "a printable character is a value just if the picture gives it a column" {
+  set_time_limit(120s)
+  for code in 0x80..=0x10ffff {
+    c = Char.of(u32(code)) else continue
+    is_value = not c.is_unsafe_to_print() and takes_a_column(c)
+    expect problem_in("write 0 {c}") == if is_value { none } else { :bad_value }
   }
 }
