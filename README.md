@@ -31,6 +31,8 @@ A run starts with the disks in sync, no primary, and failover off. Each line has
 | `discard b` | An operator gives up that disk's contents, so the stopped copy can go ahead |
 | `show` | Prints both disks now. `.` is an empty block, `?` is foreign data, and `^` marks blocks that hold different writes |
 
+A value is one word of printable characters. Set aside those that take no column in the picture, such as U+200B or a combining accent: if what's left is nothing, `.` or `?`, the script is malformed. Any other value keeps all its characters. The rule only counts columns, so a value such as U+00A0 is accepted, though it's drawn blank.
+
 ## How it works
 - **Writing.** The primary puts a block's region in its journal, writes its own disk, and acknowledges once its peer has the write too. After a crash, it marks every block of the regions in its journal.
 - **Carrying on alone.** The tiebreaker has one vote for each shared generation. The server that gets it begins a new generation, and marks each block before changing it. `g2a` is generation 2, begun by a.

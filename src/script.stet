@@ -1,4 +1,5 @@
 // Scripts, which have one command on each line. README.md lists the commands.
+import unicode
 import ./client { Change }
 import ./cluster { Step }
 import ./network { Node, Route }
@@ -96,9 +97,12 @@ fn parse_block(word: Str, geometry: Geometry) -> Block {
   Block.of(number) else fail Problem.not_a_block
 }
 
-// The picture of the disks uses . and ? for blocks that no write has filled.
+// The picture of the disks uses . and ? for blocks that no write has filled, so a value mustn't be
+// drawn as one of those, or as nothing.
 fn parse_value(word: Str) -> Text {
-  if word is "." | "?" or word.char_list().any(c => c.is_unsafe_to_print()) {
+  chars = word.char_list()
+  drawn = chars.filter(c => unicode.char_width(c) > 0)
+  if drawn is [] | ['.'] | ['?'] or chars.any(c => c.is_unsafe_to_print()) {
     fail Problem.bad_value
   }
 
