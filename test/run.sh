@@ -31,5 +31,21 @@ expect_text err 'the output is incomplete'
 expect_exit 0 "$PROGRAM" --help
 expect_text out usage
 
-expect_exit 3 sh -c '"$PROGRAM" --help > /dev/full'
-expect_text err 'the output is incomplete'
+# Whatever a run prints, it says so and exits with 3 if that can't be written.
+expect_loss_reported() {
+  expect_exit 0 "$PROGRAM" "$@"
+  test -s out
+  for sink in '> /dev/full' '>&-'; do
+    expect_exit 3 sh -c "\"\$PROGRAM\" \"\$@\" $sink" sh "$@"
+    expect_text err 'the output is incomplete'
+  done
+}
+
+for command in '' play random; do
+  expect_loss_reported $command --help
+  expect_loss_reported --blocks 4 $command -h
+  expect_loss_reported help $command
+done
+
+expect_loss_reported play story
+expect_loss_reported random --steps 2000
