@@ -9,7 +9,7 @@ Simulates one volume that's mirrored by two servers, `a` and `b`, with a diskles
 
 `--blocks`, `--region-size` and `--journal-size` shape the volume, and are 16, 4 and 2 by default. A volume has at most 10,000,000 blocks, and a full copy of that many takes over 3 GB. A write takes time in proportion to the regions in the journal, and a promotion or a resynchronization in proportion to the whole volume, which the audit reads.
 
-To replay a transcript, play the lines that begin with `>`, without that sign, and with the same options for the volume. The exit code is 0, or 1 if the audit saw a rule broken, 2 for a bad script or option, 3 if the transcript couldn't be written, 101 if one of the checks below failed, 102 if memory ran out, and 141 if the reader closed its pipe.
+To replay a transcript, play the lines that begin with `>`, without that sign, and with the same options for the volume. The exit code is 0, or 1 if the audit saw a rule broken, 2 for a bad script or option, 3 if the transcript or the help couldn't be written, 101 if one of the checks below failed, 102 if memory ran out, and 141 if the reader closed its pipe.
 
 ## Scripts
 A run starts with the disks in sync, no primary, and failover off. Each line has one command, and a word that begins with `#` starts a comment. A line ends at LF, CRLF or a bare CR, in any mixture, and at nothing else. The network settles after each command, unless it's held. stories/ has samples, and transcripts/ has whole runs, on four blocks unless the first line has options.

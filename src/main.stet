@@ -43,6 +43,16 @@ fn complain(exit_code: u8, message: Str) -> u8 {
   io.report(exit_code, "mirror: {system.unquoted_line(message)}")
 }
 
+fn report_lost_output(e: io.Error) -> u8 { complain(output_lost, "the output is incomplete: {e}") }
+
+fn print_help(lines: [LogLine]) -> u8 {
+  io.with_stdout(print => for line in lines { print("{line}\n") }) catch e {
+    return report_lost_output(e)
+  }
+
+  0
+}
+
 // Prints what `scene` adds to the transcript, and then its ending.
 fn transcribe(
   geometry: Geometry,
@@ -53,7 +63,7 @@ fn transcribe(
     scene(edit session, print)
     print(session.finish())
   }) catch e {
-    return complain(output_lost, "the output is incomplete: {e}")
+    return report_lost_output(e)
   }
 
   if session.breach is none { 0 } else { rule_broken }
@@ -89,7 +99,10 @@ fn play_random(geometry: Geometry, options: Chance) -> u8 {
 }
 
 fn main() -> u8 {
-  options = cli.read<Options>("mirror") catch e { return cli.report(e) }
+  options = cli.read<Options>("mirror", prints_help: false) catch e {
+    return if e.reason is :help { print_help(e.help) } else { cli.report(e) }
+  }
+
   geometry = Geometry {
     blocks: options.blocks,
     region_size: options.region_size,
