@@ -1,7 +1,7 @@
 # Notes
 
 ## Open questions about the spec
-- **What should `flush` do with a region that has a write in flight?** The ticket says that it empties the journal even while the network is held. But the journal is all that records such a write, so dropping its region would break rule 5, and after a crash rule 2. Taken as: those regions stay, and the rest are dropped. The line lists only what was dropped, and if every region stays there's "nothing to drop". A region that stayed needs another `flush` once its writes have landed. The alternatives are to drop it by itself then, or to mark the blocks in flight, which the ticket rules out.
+None.
 
 ## Rules that must always hold
 1. A write that I was told is saved is never lost, unless a later write replaces it.
@@ -21,8 +21,9 @@
 - The tiebreaker forgets everything in a crash. After a restart it gives no new vote until it has heard from both servers.
 - A failover is started by an operator's `promote`, or by a server itself while failover is on. A primary that loses its peer asks for backing by itself.
 - A disk is recorded as outdated on the disk itself, once the tiebreaker or its peer has told it. A disk that hasn't been told yet can't carry on alone or be copied from. Its server can still be promoted by a consent that its peer sent earlier, but then acknowledges nothing.
-- With unrelated histories, an operator may only discard the disk that came from another volume. Nothing forces a promotion or discards this volume's own disk.
-- The tiebreaker never takes back a vote. If the winner crashes, becomes outdated or has its disk swapped before using it, the other server can't lead until a copy begins or the tiebreaker restarts.
+- With unrelated histories, an operator may only discard the disk that came from another volume. Nothing discards this volume's own disk.
+- No order forces a promotion, even if a server never returns.
+- The tiebreaker never takes back a vote. A vote can go unused if its winner crashes, is cut off, becomes outdated or has its disk swapped, or if the winner's `promote` is refused. The other server then can't lead until a copy begins, or until the tiebreaker has restarted and heard from both servers.
 - `swap` does nothing unless the other disk is current.
 - `--blocks` above 10,000,000 is refused as a bad option.
 - The tiebreaker counts a server as connected from the news that their connection opened until the news that it closed. A report from an earlier connection doesn't clear the way for a takeover.
@@ -38,6 +39,7 @@
 - Within one generation, the source is the disk that isn't outdated, or else the primary, or else the one with marks, or else a.
 - Two servers that ask each other for promotion at once are both refused. A restarted server is a secondary.
 - Writes go on during a copy. A write waits if it needs a place in the journal and every region there has a write in flight, and later writes wait behind it.
+- A region with a write in flight stays through a flush, unannounced, and needs another `flush` once its writes have landed. The line lists only what was dropped, and if every region stays there's "nothing to drop".
 - A flush is one disk update, however many regions it drops, and none if it drops nothing. It sends no packet, and changes no role, mark or block.
 - A single block or metadata update is never torn, and a disk loses nothing in a crash.
 - `crash a after 2` may be given while a is down. It replaces any earlier count, and a crash or a swap calls it off.

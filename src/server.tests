@@ -132,6 +132,25 @@ test "if the vote's winner is outdated before using it, neither leads until they
   expect tell(edit cluster, "heal a b; promote a").has("a: becomes the primary")
 }
 
+const vote_taken = "a: refuses promotion: the tiebreaker's vote went to its peer"
+
+test "a vote whose winner is cut off stands until a restarted tiebreaker has heard from both" {
+  var cluster = after("failover on; cut a t; hold; cut a b; deliver a b; deliver b t; cut b t")
+  expect tell(edit cluster, "release; heal a t; failover off; promote a").has(vote_taken)
+  expect tell(edit cluster, "crash t; restart t; promote a")
+    .has("a: refuses promotion: the tiebreaker can't tell whether its disk is outdated")
+  expect tell(edit cluster, "heal b t; promote a").has("a: becomes the primary")
+}
+
+test "a vote stands even if its winner's promotion was refused" {
+  var cluster = after("promote a; hold; timeout a b; deliver a b; promote b; deliver b t 2")
+  expect tell(edit cluster, "deliver a b")
+    .has("b: refuses promotion: a connection changed while it was asking")
+  tell(edit cluster, "deliver b a 2; deliver a b; cut a b; release")
+  expect tell(edit cluster, "promote a").has(vote_taken)
+  expect tell(edit cluster, "crash t; restart t; promote a").has("a: becomes the primary")
+}
+
 test "a server that's promoted by a late consent acknowledges nothing" {
   var cluster = after("hold; promote a; deliver a b; timeout b a; deliver a b")
   tell(edit cluster, "promote b; deliver b t 2; deliver t b; write b 0 x")
