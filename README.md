@@ -67,6 +67,10 @@ The machines' rules are in src/server.stet and its parts, src/tiebreaker.stet an
 - The tiebreaker neither votes for a takeover nor backs one while it counts the other server as connected, unless that server last reported being a secondary without its peer.
 - Without an operator's `promote`, a secondary takes the lead on the tiebreaker's word only if that backs a takeover. While a server counts itself as demoted, it neither takes over that way, nor asks its peer for the lead by itself.
 
+**Proved of the time,** in Stet's model of steps, where a hash lookup counts as a fixed number:
+- Unless it begins a write, a server takes no longer over its waiting writes for having many of them, or a large journal. Nor does a source over the answer for one block, unless that ends the copy.
+- The audit tells whether marks and journals cover the disks' differences in time that goes by the number of those plus the journals' sizes. That answer is proved to be right too. Finding the differences is only tested.
+
 **Where the proofs stop.** They cover the failures that a script can cause, so not a torn update, a damaged message or the loss of the only current disk. They're about the simulated machines. Reading a script, passing each command on to the machine that it names, and printing the transcript are only tested. And the proofs only say that no harm is done, which would also be true of servers that refused everything.
 
 **Checked at run time.** The proofs rely on a few checks, which end the run if they fail: that each message suits its receiver's state, that a peer answers writes in order, and that a history is in order. It's only tested that they never fail.
@@ -81,6 +85,8 @@ An audit also watches every run, and shares none of the rules that it judges. It
 - That the client keeps each write until that very write is acknowledged, picks the right server and moment to send it, and has none left after the repairs.
 - That a flush is one disk update or none, and that the cluster takes writes after it just as before.
 - That over a whole run, a restart marks nothing for a region that was flushed and not written since. Each server's steps toward that are proved, as above.
+- That a script plays the same with any line endings, and that just the values described above are accepted.
+- That a whole run takes about as long with a large journal as with a small one when a copy holds up writes, and whichever server leads when it ends just after a discard (test/speed.sh).
 - That the transcript and the picture of the disks say what happened.
 - That the audit notices a broken rule, and that the command then says so and exits with 1.
 
