@@ -68,8 +68,8 @@ The machines' rules are in src/server.stet and its parts, src/tiebreaker.stet an
 - Without an operator's `promote`, a secondary takes the lead on the tiebreaker's word only if that backs a takeover. While a server counts itself as demoted, it neither takes over that way, nor asks its peer for the lead by itself.
 
 **Proved of the time,** in Stet's model of steps, where a hash lookup counts as a fixed number:
-- Unless it begins a write, a server takes no longer over its waiting writes for having many of them, or a large journal. Nor does a source over the answer for one block, unless that ends the copy.
-- The audit tells whether marks and journals cover the disks' differences in time that goes by the number of those plus the journals' sizes. That answer is proved to be right too. Finding the differences is only tested.
+- Finding that its next write must go on waiting takes a server no longer with many writes or a large journal. Nor does hearing that the target has stored a block, unless that ends the copy or lets a write begin.
+- Given the blocks that differ, the audit tells correctly whether marks and journals cover them, in time that goes by their number plus the journals' sizes. Finding those blocks is only tested.
 
 **Where the proofs stop.** They cover the failures that a script can cause, so not a torn update, a damaged message or the loss of the only current disk. They're about the simulated machines. Reading a script, passing each command on to the machine that it names, and printing the transcript are only tested. And the proofs only say that no harm is done, which would also be true of servers that refused everything.
 
