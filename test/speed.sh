@@ -20,46 +20,67 @@ expect_about() {
   ((took <= 3 * usual))
 }
 
-# The primary holds more writes than its journal can take, all through a copy.
-{
-  printf 'promote a\ncrash t\ncrash b\nswap b\nrestart b\n'
-  seq -f 'write a %.0f x' 0 100 999999
-  echo 'discard b'
-} > story
-ending='10,000 acknowledged writes, none lost; the disks match'
-measure story "$ending" --blocks 1000000 --region-size 100 --journal-size 8
-usual=$took
-measure story "$ending" --blocks 1000000 --region-size 100 --journal-size 2000
-expect_about "$usual" 'a full copy while writes are held'
+# In these stories L is the server that leads, and O is the other. A ; stands for a new line.
+say() { echo "$1" | sed "s/; /\n/g; s/L/$leader/g; s/O/$other/g"; }
 
-{
-  printf 'promote a\ncrash b\n'
-  seq -f 'write a %.0f x' 0 999999
-  echo 'crash t'
-  seq -f 'write a %.0f x' 0 50 999999
-  echo 'restart b'
-} > story
-ending='1,020,000 acknowledged writes, none lost; the disks match'
-measure story "$ending" --blocks 1000000 --region-size 50 --journal-size 8
-usual=$took
-measure story "$ending" --blocks 1000000 --region-size 50 --journal-size 5000
-expect_about "$usual" 'a copy of marked blocks while writes are held'
+# Writes to every so many blocks, up to the last.
+write_every() { seq -f "write $leader %.0f x" 0 "$1" "$2"; }
 
-# The leader's journal has every region, and the run ends before the discarded disk gets a block.
-end_after_discard() {
-  local leader=$1 other=$2 interruption=$3
-  echo "promote $leader"
-  seq -f "write $leader %.0f x" 0 25 1999999
-  printf '%s\n' "crash $other" "swap $other" "restart $other" "${interruption/OTHER/$other}"
-  echo "discard $other"
+# Plays the story with a journal of 8, and then with one of this size.
+compare_journals() {
+  local name=$1 ending=$2 region_size=$3 journal_size=$4 usual
+  measure story "$ending" --blocks 1000000 --region-size "$region_size" --journal-size 8
+  usual=$took
+  measure story "$ending" --blocks 1000000 --region-size "$region_size" \
+    --journal-size "$journal_size"
+  expect_about "$usual" "$leader leads, $name"
 }
 
-ending='80,000 acknowledged writes, none lost; the disks differ'
-for interruption in 'crash OTHER after 1' hold; do
-  end_after_discard b a "$interruption" > story
-  measure story "$ending" --blocks 2000000 --region-size 25 --journal-size 80000
+# However many inputs arrive while writes wait for the journal, its size doesn't matter.
+time_held_writes() {
+  local matching='acknowledged writes, none lost; the disks match'
+  {
+    say 'promote L; crash t; crash O; swap O; restart O'
+    write_every 100 999999
+    say 'discard O'
+  } > story
+  compare_journals 'a full copy' "10,000 $matching" 100 2000
+
+  {
+    say 'promote L; crash O'
+    write_every 1 999999
+    say 'crash t'
+    write_every 50 999999
+    say 'restart O'
+  } > story
+  compare_journals 'a copy of marked blocks' "1,020,000 $matching" 50 5000
+
+  {
+    say 'promote L; hold'
+    write_every 100 999999
+    seq -f "promote $leader # %.0f" 500000
+    say release
+  } > story
+  compare_journals 'refused orders' "10,000 $matching" 100 5000
+}
+
+# Wherever a run ends, the audit adds little to the time that it took to fill a large journal.
+time_endings() {
+  local options='--blocks 2000000 --region-size 25 --journal-size 80000' usual rest
+  local written='80,000 acknowledged writes, none lost'
+  { say 'promote L'; write_every 25 1999999; } > opening
+  measure opening "$written; the disks match" $options
   usual=$took
-  end_after_discard a b "$interruption" > story
-  measure story "$ending" --blocks 2000000 --region-size 25 --journal-size 80000
-  expect_about "$usual" "$interruption, and a discard"
+  for rest in 'crash O after 1; discard O' 'hold; discard O' 'hold; discard O; crash L' \
+    'hold; discard O; deliver O L; deliver L O'; do
+    { cat opening; say "crash O; swap O; restart O; $rest"; } > story
+    measure story "$written; the disks differ" $options
+    expect_about "$usual" "$leader leads, $rest"
+  done
+}
+
+for servers in 'a b' 'b a'; do
+  read -r leader other <<< "$servers"
+  time_held_writes
+  time_endings
 done
