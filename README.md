@@ -67,15 +67,11 @@ The machines' rules are in src/server.stet and its parts, src/tiebreaker.stet an
 - The tiebreaker neither votes for a takeover nor backs one while it counts the other server as connected, unless that server last reported being a secondary without its peer.
 - Without an operator's `promote`, a secondary takes the lead on the tiebreaker's word only if that backs a takeover. While a server counts itself as demoted, it neither takes over that way, nor asks its peer for the lead by itself.
 
-**Proved of the time,** in Stet's model of steps, where a hash lookup counts as a fixed number:
-- Finding that its next write must go on waiting takes a server no longer with many writes or a large journal. Nor does hearing that the target has stored a block, unless that ends the copy or lets a write begin.
-- Given the blocks that differ, the audit tells correctly whether marks and journals cover them, in time that goes by their number plus the journals' sizes. Finding those blocks is only tested.
-
 **Where the proofs stop.** They cover the failures that a script can cause, so not a torn update, a damaged message or the loss of the only current disk. They're about the simulated machines. Reading a script, passing each command on to the machine that it names, and printing the transcript are only tested. And the proofs only say that no harm is done, which would also be true of servers that refused everything.
 
 **Checked at run time.** The proofs rely on a few checks, which end the run if they fail: that each message suits its receiver's state, that a peer answers writes in order, and that a history is in order. It's only tested that they never fail.
 
-An audit also watches every run, and shares none of the rules that it judges. It follows each decision, and reads both disks after a promotion or a resynchronization, before a discard or a swap, and at the end. It looks for an acknowledged write by its number, and leaves its text to the proof.
+An audit also watches every run, and shares none of the rules that it judges. It follows each decision, and reads both disks after a promotion or a resynchronization, before a discard or a swap, and at the end. It looks for an acknowledged write by its number, and leaves its text to the proof. Given the blocks that differ, it's proved to tell whether marks and journals cover them all. Finding those blocks is only tested.
 
 **Only tested:**
 - That there's always a disk that's neither outdated nor behind. That disk may still have to wait for its peer before it can lead (NOTES.md).
@@ -86,7 +82,7 @@ An audit also watches every run, and shares none of the rules that it judges. It
 - That a flush is one disk update or none, and that the cluster takes writes after it just as before.
 - That over a whole run, a restart marks nothing for a region that was flushed and not written since. Each server's steps toward that are proved, as above.
 - That a script plays the same with any line endings, and that just the values described above are accepted.
-- That a whole run takes about as long with a large journal as with a small one when a copy holds up writes, and whichever server leads when it ends just after a discard (test/speed.sh).
+- That a large journal doesn't slow a copy while writes wait, or the audit of disks that differ, whichever server leads (test/speed.sh).
 - That the transcript and the picture of the disks say what happened.
 - That the audit notices a broken rule, and that the command then says so and exits with 1.
 

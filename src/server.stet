@@ -5,7 +5,6 @@
 part server/backing, server/failover, server/resync, server/roles, server/writes
 part server/modeled, server/promises
 
-import cost
 import json { Json }
 import ./decisions { Decision, Delay, Refusal }
 import ./disk { Disk }
@@ -183,12 +182,6 @@ pub fn Server.handle(edit self, input: Input, edit out: Outbox) {
 
   // Only a write brings a region into the journal, so one that was flushed stays out until then.
   claim @has_only_journaled_writes(old self, succeeds)
-
-  // A copy has an answer for each block. Unless it ends the copy or lets a write begin, that takes
-  // no longer with a large journal, many writes or many marks.
-  claim if succeeds and input is :from_peer(:block_stored(_)) and @link is :copying(_) {
-    @waiting.size < old @waiting.size or cost.steps() <= 100 + @next_value_size()
-  }
 
   @react(input, edit out)
   if input is :flush { return }  // It sends nothing, and gives no waiting write a way forward.

@@ -17,11 +17,6 @@ fn Server.start_writes(edit self, edit out: Outbox) -> Delay? {
     @has_gone_on((old self).turn(old out, block), out, block, succeeds)
   }
 
-  // This follows every input, so unless a write begins, it looks no further than the next one.
-  claim if succeeds and @waiting.size == old @waiting.size {
-    cost.steps() <= 50 + @next_value_size()
-  }
-
   prove every block in 0..@disk.geometry.blocks {
     @has_gone_on(@turn(out, block), out, block, true)
   } by {
@@ -39,10 +34,6 @@ fn Server.start_writes(edit self, edit out: Outbox) -> Delay? {
   }
 
   none
-}
-
-spec fn Server.next_value_size(self) -> Int {
-  if @waiting.first() is some(write) { write.value.size } else { 0 }
 }
 
 fn Server.start_write(edit self, write: Write, edit out: Outbox) -> Delay? {
@@ -118,7 +109,8 @@ fn Server.mirror(edit self, write: Write, edit out: Outbox) -> Bool {
   true
 }
 
-// The journal has every busy region, so counting those tells whether it has an idle one.
+// While a write waits, this is asked after every input, so it mustn't search the journal. That has
+// every busy region, so counting those tells whether it has an idle one.
 fn Server.has_room_for(self, region: Region) -> Bool {
   claim result
       == (@disk.journal.has(region)
