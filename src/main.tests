@@ -6,6 +6,30 @@ fn with_tool(scene: fn()) {
   scenarios.run(main, autostart: false, files: [("story", "cut a b\ncrash b\n")], scene)
 }
 
+// The commands that a transcript echoes.
+fn commands_of(transcript: Str) -> List<Text> {
+  transcript.lines().filter_map(line => line.strip_prefix("> "))
+}
+
+// Options
+
+test "the options set the size of a region, and of the journal" with scenarios {
+  with_tool(() => {
+    writes = "promote a\nwrite a 0 x\nwrite a 5 x\nwrite a 10 x\nwrite a 15 x"
+    run = run_command("--blocks 17 --region-size 5 --journal-size 3 play", input: writes)
+    expect run.stdout.contains("a: primary, in sync; history g0a g1a; journal blocks 5-16\n")
+  })
+}
+
+test "a volume that's too large is refused" with scenarios {
+  with_tool(() => {
+    run = run_command("--blocks {each(10_000_001, Int.max_value())} play story")
+    expect run.exit_code == 2 and run.stdout == "" and run.stderr.contains("--blocks")
+  })
+}
+
+// Scripts
+
 test "a script's decisions are printed, and then both disks" with scenarios {
   transcript = """
     > cut a b
@@ -49,100 +73,6 @@ test "bad input exits with 2, and nothing is played" with scenarios {
       == CommandResult { exit_code: 2, stderr: "mirror: line 2: expected a, b or t\n" }
     expect run_command("--blocks 0 play story").exit_code == 2
   })
-}
-
-test "the options set the size of a region, and of the journal" with scenarios {
-  with_tool(() => {
-    writes = "promote a\nwrite a 0 x\nwrite a 5 x\nwrite a 10 x\nwrite a 15 x"
-    run = run_command("--blocks 17 --region-size 5 --journal-size 3 play", input: writes)
-    expect run.stdout.contains("a: primary, in sync; history g0a g1a; journal blocks 5-16\n")
-  })
-}
-
-test "a volume that's too large is refused" with scenarios {
-  with_tool(() => {
-    run = run_command("--blocks {each(10_000_001, Int.max_value())} play story")
-    expect run.exit_code == 2 and run.stdout == "" and run.stderr.contains("--blocks")
-  })
-}
-
-test "a reader that goes away ends the tool with 141" with scenarios {
-  with_tool(() => {
-    process = start_command("play story")
-    process.close_output()
-    expect process.wait_for_exit(1m) == 141
-  })
-}
-
-test "a random run ends repaired, and its commands replay it" with scenarios {
-  with_tool(() => {
-    run = run_command("random --seed {each(1..4)} --steps 100{each("", " --failover")}")
-    expect run.exit_code == 0 and run.stdout.ends_with("none lost; the disks match\n")
-    commands = run.stdout.lines().filter_map(line => line.strip_prefix("> "))
-    expect commands.size >= 100
-    expect run_command("play", input: commands.join("\n")) == run
-  })
-}
-
-test "a random run with failover needs no operator to lead, and saves every write" with scenarios {
-  with_tool(() => {
-    transcript = run_command("random --failover --seed {each(1..4)} --steps 200").stdout
-    commands = transcript.lines().filter_map(line => line.strip_prefix("> "))
-    expect commands[0] == "failover on"
-    for start in ["promote", "demote", "write a", "write b", "failover"] {
-      expect not commands[1..].any(command => command.starts_with(start))
-    }
-
-    writes = commands.filter_map(command => command.strip_prefix("write "))
-    saved = transcript.lines().filter(line => line.contains(": acknowledges"))
-    expect writes.size > 10 and not transcript.contains(" waiting\n")
-    for write in writes {
-      expect saved.any(line => line.contains("(block {write.replace(" ", " = ")})"))
-    }
-  })
-}
-
-test "a random run is chosen by its seed" with scenarios {
-  with_tool(() => {
-    runs = [1, 2, 3, 2].map(seed => run_command("random --seed {seed}").stdout)
-    expect runs[1] == runs[3] and Set.of(runs).size == 3
-  })
-}
-
-test "a run exits with 1 if the audit saw a rule broken" with Stdout = FakeStdout.new() {
-  misled = session.missing_a_write()
-  expect transcribe(Geometry { blocks: 2 }, (edit run, _) => { run = misled }) == 1
-}
-
-const stories = embed "../stories/"
-
-test "each sample story ends with matching disks" with scenarios {
-  with_tool(
-    () => for (_, story) in stories {
-      run = run_command("--blocks 8 play", input: story)
-      expect run.exit_code == 0 and run.stdout.ends_with("none lost; the disks match\n")
-    }
-  )
-}
-
-// The owner wrote these, to show how failover, the client and a flush behave. Each is on four
-// blocks, unless its first line has options.
-const transcripts = embed "../transcripts/"
-
-test "each saved transcript is what its commands print" with scenarios {
-  with_tool(
-    () => for (_, saved) in transcripts {
-      text = saved.utf8_lossy()
-      (options, transcript) = match text.cut('\n') {
-        (first, some(rest)) if first.starts_with("--") => (first, rest)
-        else => ("--blocks 4", text[..])
-      }
-
-      commands = transcript.lines().filter_map(line => line.strip_prefix("> "))
-      expect run_command("{options} play", input: commands.join("\n"))
-        == CommandResult { stdout: transcript }
-    }
-  )
 }
 
 test "a client's write outside the volume is refused, and nothing is played" with scenarios {
@@ -231,4 +161,92 @@ test "any other value keeps its characters that take no column" with scenarios {
     script = "promote a\nwrite a 0 e\u{301}\nwrite a 1 x\u{200b}\n"
     expect run_command("--blocks 4 play", input: script) == CommandResult { stdout: transcript }
   })
+}
+
+// Random runs
+
+test "a random run ends repaired, and its commands replay it" with scenarios {
+  with_tool(() => {
+    run = run_command("random --seed {each(1..4)} --steps 100{each("", " --failover")}")
+    expect run.exit_code == 0 and run.stdout.ends_with("none lost; the disks match\n")
+    commands = commands_of(run.stdout)
+    expect commands.size >= 100
+    expect run_command("play", input: commands.join("\n")) == run
+  })
+}
+
+test "a random run with failover needs no operator to lead, and saves every write" with scenarios {
+  with_tool(() => {
+    transcript = run_command("random --failover --seed {each(1..4)} --steps 200").stdout
+    commands = commands_of(transcript)
+    expect commands[0] == "failover on"
+    for start in ["promote", "demote", "write a", "write b", "failover"] {
+      expect not commands[1..].any(command => command.starts_with(start))
+    }
+
+    writes = commands.filter_map(command => command.strip_prefix("write "))
+    saved = transcript.lines().filter(line => line.contains(": acknowledges"))
+    expect writes.size > 10 and not transcript.contains(" waiting\n")
+    for write in writes {
+      expect saved.any(line => line.contains("(block {write.replace(" ", " = ")})"))
+    }
+  })
+}
+
+test "a random run is chosen by its seed" with scenarios {
+  with_tool(() => {
+    runs = [1, 2, 3, 2].map(seed => run_command("random --seed {seed}").stdout)
+    expect runs[1] == runs[3] and Set.of(runs).size == 3
+  })
+}
+
+// How a run ends
+
+test "a run exits with 1 if the audit saw a rule broken" with Stdout = FakeStdout.new() {
+  misled = session.missing_a_write()
+  expect transcribe(Geometry { blocks: 2 }, (edit run, _) => { run = misled }) == 1
+}
+
+test "a reader that goes away ends the tool with 141" with scenarios {
+  with_tool(() => {
+    process = start_command("play story")
+    process.close_output()
+    expect process.wait_for_exit(1m) == 141
+  })
+}
+
+// Saved runs
+
+const stories = embed "../stories/"
+
+test "each sample story ends with matching disks" with scenarios {
+  with_tool(
+    () => for (_, story) in stories {
+      run = run_command("--blocks 8 play", input: story)
+      expect run.exit_code == 0 and run.stdout.ends_with("none lost; the disks match\n")
+    }
+  )
+}
+
+// The owner gave these. Each is a script on four blocks, unless its first line has other options,
+// or is the command line of a random run.
+const transcripts = embed "../transcripts/"
+
+test "each saved transcript is what the command prints" with scenarios {
+  with_tool(
+    () => for (_, saved) in transcripts {
+      text = saved.utf8_lossy()
+      (options, transcript) = match text.cut('\n') {
+        (first, some(rest)) if first.starts_with("--") => (first, rest)
+        else => ("--blocks 4", text[..])
+      }
+
+      printed = CommandResult { stdout: transcript }
+      if options.contains("random") {
+        expect run_command(options) == printed
+      } else {
+        expect run_command("{options} play", input: commands_of(transcript).join("\n")) == printed
+      }
+    }
+  )
 }

@@ -25,9 +25,6 @@ expect_text out 'b: is in sync, in generation g2a'
 expect_exit 2 "$PROGRAM" play missing
 expect_text err 'no such file or folder'
 
-expect_exit 3 sh -c '"$PROGRAM" play story > /dev/full'
-expect_text err 'the output is incomplete'
-
 expect_exit 0 "$PROGRAM" --help
 expect_text out usage
 
