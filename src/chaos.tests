@@ -1,5 +1,5 @@
-import ./stories { Watched }
 import ./volume { Geometry }
+import ./watched { Watched }
 
 type Small = Int where 1 <= it <= 8
 

@@ -5,8 +5,9 @@ import xxh
 import ./chaos
 import ./cluster { Step }
 import ./network { Node, Route, node_of, routes }
-import ./stories { Watched, steps_in }
+import ./stories { steps_in }
 import ./volume { Count, Geometry, Side }
+import ./watched { Watched }
 
 data Budget {
   failures: Size = 0,

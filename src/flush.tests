@@ -2,8 +2,9 @@ import random
 import ./chaos
 import ./cluster { Cluster, Step }
 import ./decisions { Entry }
-import ./stories { Watched, after, decided, disks, tell }
+import ./stories { after, decided, disks, tell }
 import ./volume { Block, Geometry, Side }
+import ./watched { Watched }
 
 const nothing_to_drop = "a: has nothing to drop from its journal, so nothing happens"
 

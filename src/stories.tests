@@ -1,13 +1,8 @@
 // Helpers for tests that tell a story in a script's words.
-import json { Json }
-import ./audit { Audit }
-import ./chaos
-import ./client { Change, Client }
 import ./cluster { Cluster, Step }
-import ./decisions { Entry }
 import ./script { Command }
 import ./session { Session }
-import ./volume { Block, Geometry, Side }
+import ./volume { Geometry }
 
 // Reads commands that are separated by semicolons.
 pub fn commands_in(commands: Str, geometry: Geometry) -> List<Command> {
@@ -61,108 +56,4 @@ pub fn printed(background: Str, commands: Str) -> List<Text> {
 pub fn disks(cluster: Cluster) -> Text {
   rows = [cluster.a, cluster.b].map(server => server.disk.blocks.map(content => "{content}"))
   rows.map(row => row.join(" ")).join(" / ")
-}
-
-// A cluster and its client. After every step it's audited in full, and held to the rules about
-// failover and the client's order.
-pub data Watched {
-  cluster: Cluster,
-  audit: Audit,
-  client: Client = Client.new(),
-  // Which servers the script has demoted since failover was last turned on, and not yet freed.
-  demoted: [Bool; 2] = [false; 2],
-  // The place in the client's order of the last of its writes that was acknowledged, for each
-  // block.
-  saved: Map<Block, Int> = Map(),
-}
-
-pub Watched is Json
-
-pub fn Watched.new(geometry: Geometry) -> Watched {
-  Watched { cluster: Cluster.new(geometry), audit: Audit.new() }
-}
-
-pub fn Watched.play(edit self, step: Step) {
-  @watch(step)
-  @serve_client()
-}
-
-// The write's text is its place in the client's order, so other writes mustn't be numbers.
-pub fn Watched.submit(edit self, block: Block) {
-  @client.submit(Change { block, value: "{@client.finished + @client.unfinished.size}" })
-  @serve_client()
-}
-
-fn Watched.serve_client(edit self) {
-  while @client.send(@cluster) is some(sending) {
-    @watch(:write(sending.side, sending.write.block, sending.write.value))
-  }
-}
-
-fn Watched.watch(edit self, step: Step) {
-  if step == :failover(true) { @demoted = [false; 2] }
-  for entry in @cluster.play(step) { @observe(step, entry) }
-  @audit.inspect(@cluster)
-  @expect_client_order()
-  if @cluster.a.has_failover and @cluster.network.is_quiet() { @expect_nobody_waiting() }
-}
-
-fn Watched.observe(edit self, step: Step, entry: Entry) {
-  @audit.observe(step, entry)
-  @client.observe(entry)
-  side = entry.node.side else return
-  match entry.decision {
-    :stepped_down if step == :demote(side) => @demoted[Int(side)] = true
-    :restarted | :promoted => @demoted[Int(side)] = false
-    :took_over => { expect not @demoted[Int(side)] }
-    :acknowledged(write, _) => if write.value.to_int() is some(place) {
-      @saved[write.block] = max(place, @saved.get(write.block) else place)
-    }
-    else => {}
-  }
-}
-
-fn Watched.expect_client_order(self) {
-  for side in Side.all.filter(side => @cluster.is_current(side)) {
-    for block, place in @saved {
-      if "{@cluster.server(side).disk.blocks[block]}".to_int() is some(found) {
-        expect found >= place
-      }
-    }
-  }
-}
-
-fn Watched.expect_nobody_waiting(self) {
-  for side in Side.all {
-    if @demoted[Int(side)] or @cluster.server(side).role is :primary { continue }
-    var tried = copy @cluster
-    log = tried.play(:promote(side)) + tried.play(:release)
-    expect not log.any(entry => entry.decision is :promoted | :took_over)
-  }
-}
-
-fn Watched.repair(edit self) {
-  while chaos.next_repair(@cluster) is some(step) { @play(step) }
-}
-
-// Once everything is mended, the disks match, nothing is left over, and a client can write.
-pub fn Watched.expect_recovery(edit self) {
-  @repair()
-  for server in [@cluster.a, @cluster.b] {
-    expect server.link == :in_sync and server.role != :candidate
-    expect server.disk.marks.is_empty() and not server.disk.is_outdated
-    expect server.in_flight.is_empty() and server.waiting.is_empty()
-  }
-
-  expect @cluster.a.disk.blocks == @cluster.b.disk.blocks
-  expect @cluster.a.role == :secondary or @cluster.b.role == :secondary
-
-  if @cluster.a.has_failover and @demoted.has(false) { expect @client.unfinished.is_empty() }
-  @play(:failover(false))
-
-  // A crash also calls off any power cut that's still to come.
-  for step in [Step.crash(:a), :crash(:b), :restart(:a), :restart(:b), :promote(:b)] { @play(step) }
-  earlier = @audit.acknowledged
-  @play(:write(:b, 0, "last"))
-  expect @audit.acknowledged == earlier + 1
 }
