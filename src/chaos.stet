@@ -28,21 +28,20 @@ fn pick_move(edit rng: Rng) -> Move {
   Move.all[rng.weighted(weights) else panic("the weights are positive")]
 }
 
-// Picks a step that suits the cluster's state.
-pub fn next_step(cluster: Cluster, edit rng: Rng) -> Step {
-  loop {
-    move = pick_move(edit rng)
-    if rng.choice(steps_for(move, cluster, edit rng)) is some(step) { return step }
-  }
+// In an attended run, an operator promotes and demotes, and writes go straight to a server. An
+// unattended one leaves those to failover and the client.
+pub table Style | opening: Step? {
+  attended      | none
+  unattended    | :failover(true)
 }
 
-// The same with nobody to promote or demote, and with every write given to the client.
-pub fn next_unattended(cluster: Cluster, office: Client, edit rng: Rng) -> Command {
+// Picks a command that suits the cluster's state.
+pub fn next_command(style: Style, cluster: Cluster, office: Client, edit rng: Rng) -> Command {
   loop {
     move = pick_move(edit rng)
-    match move {
-      :promote | :demote => {}
-      :write => {
+    match (style, move) {
+      (:unattended, :promote | :demote) => {}
+      (:unattended, :write) => {
         block = rng.below(cluster.a.disk.geometry.blocks)
         return :submit(Change { block, value: "w{office.finished + office.unfinished.size + 1}" })
       }

@@ -10,7 +10,7 @@ test "the rules hold through random failures, and the cluster recovers" (
   journal_size: Small,
 ) {
   var run = Watched.new(Geometry { blocks, region_size, journal_size }), rng = random.new(seed)
-  for _ in 0..400 { run.play(next_step(run.cluster, edit rng)) }
+  for _ in 0..400 { run.play_random(:attended, edit rng) }
   run.expect_recovery()
 }
 
@@ -23,14 +23,9 @@ test "with failover on, the rules hold through random failures, and every write 
   var rng = random.new(seed)
   run.play(:failover(true))
   for _ in 0..400 {
-    match next_unattended(run.cluster, run.client, edit rng) {
-      :step(step) => run.play(step)
-      :submit(change) => run.submit(change.block)
-      :show => {}
-    }
-
+    run.play_random(:unattended, edit rng)
     if has_operator {
-      run.play(next_step(run.cluster, edit rng))
+      run.play_random(:attended, edit rng)
       if rng.below(20) == 0 { run.play(:failover(rng.below(3) > 0)) }
     }
   }
@@ -38,7 +33,7 @@ test "with failover on, the rules hold through random failures, and every write 
   run.expect_recovery()
 }
 
-// Unlike `next_step`, this also takes steps that make no sense in the cluster's state.
+// Unlike `next_command`, this also takes steps that make no sense in the cluster's state.
 test "the rules hold through any steps at all" (steps: List<Step>) {
   var run = Watched.new(Geometry { blocks: 6, region_size: 2, journal_size: 1 })
   run.play(:promote(:a))

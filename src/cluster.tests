@@ -1,8 +1,8 @@
 import random
 import ./audit { Audit }
-import ./chaos
-import ./stories { after, decided, disks }
+import ./stories { after, decided, disks, three_regions }
 import ./volume { Block, Write }
+import ./watched { Watched }
 
 // A new disk on which these blocks have been written, and marked.
 fn disk_with(value: Str, blocks: [Block]) -> Disk {
@@ -123,18 +123,18 @@ fn actions() -> List<Step> {
 // Tries each action in each state of a random run. `judge` is told whether it changed anything, and
 // what was decided.
 fn try_actions(seed: u32, judge: fn(Bool, [Entry])) {
-  var cluster = after(""), rng = random.new(seed)
+  var run = Watched.new(three_regions), rng = random.new(seed)
   for _ in 0..60 {
     for step in actions() {
-      var tried = copy cluster
+      var tried = copy run.cluster
       log = tried.play(step)
 
       // A client numbers a write that no server takes, too.
-      tried.writes_made = cluster.writes_made
-      judge(tried != cluster, log)
+      tried.writes_made = run.cluster.writes_made
+      judge(tried != run.cluster, log)
     }
 
-    _ = cluster.play(chaos.next_step(cluster, edit rng))
+    run.play_random(:attended, edit rng)
   }
 }
 

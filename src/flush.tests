@@ -1,8 +1,7 @@
 import random
-import ./chaos
-import ./cluster { Cluster, Step }
+import ./cluster { Cluster }
 import ./decisions { Entry }
-import ./stories { after, decided, disks, tell }
+import ./stories { after, decided, disks, tell, three_regions }
 import ./volume { Block, Geometry, Side }
 import ./watched { Watched }
 
@@ -63,11 +62,11 @@ test "a flush doesn't disturb a copy" {
 type Small = Int where 1 <= it <= 4
 
 // `random` never flushes, so these runs mix flushes into its steps.
-fn step_or_flush(cluster: Cluster, edit rng: random.Rng) -> Step {
+fn play_or_flush(edit run: Watched, edit rng: random.Rng) -> ignorable List<Entry> {
   if rng.below(6) == 0 {
-    :flush(Side.all[rng.below(2)])
+    run.play(:flush(Side.all[rng.below(2)]))
   } else {
-    chaos.next_step(cluster, edit rng)
+    run.play_random(:attended, edit rng)
   }
 }
 
@@ -80,7 +79,7 @@ test "the rules hold through random failures and flushes, and the cluster recove
   var run = Watched.new(Geometry { blocks: 7, region_size, journal_size }), rng = random.new(seed)
   run.play(:failover(has_failover))
   for _ in 0..400 {
-    run.play(step_or_flush(run.cluster, edit rng))
+    play_or_flush(edit run, edit rng)
     if rng.below(20) == 0 { run.submit(rng.below(7)) }
   }
 
@@ -95,8 +94,9 @@ fn served(take cluster: Cluster, side: Side) -> Int {
 }
 
 test "in any state, a flush keeps the volume in service, and changes only the journal" (seed: u32) {
-  var cluster = after(""), rng = random.new(seed)
+  var run = Watched.new(three_regions), rng = random.new(seed)
   for _ in 0..200 {
+    cluster = run.cluster
     for side in Side.all {
       var flushed = copy cluster
       log = flushed.play(:crash_after(side, 1000)) + flushed.play(:flush(side))
@@ -107,7 +107,7 @@ test "in any state, a flush keeps the volume in service, and changes only the jo
       expect served(flushed, side) == served(cluster, side)
     }
 
-    _ = cluster.play(step_or_flush(cluster, edit rng))
+    play_or_flush(edit run, edit rng)
   }
 }
 
@@ -126,8 +126,8 @@ fn follow(edit flushed: Set<(Side, Block)>, entry: Entry) {
 }
 
 test "a restart marks nothing for a region that was flushed and not written since" (seed: u32) {
-  var cluster = after(""), rng = random.new(seed), flushed = Set<(Side, Block)>()
+  var run = Watched.new(three_regions), rng = random.new(seed), flushed = Set<(Side, Block)>()
   for _ in 0..1000 {
-    for entry in cluster.play(step_or_flush(cluster, edit rng)) { follow(edit flushed, entry) }
+    for entry in play_or_flush(edit run, edit rng) { follow(edit flushed, entry) }
   }
 }

@@ -82,15 +82,11 @@ fn play_script(geometry: Geometry, file: cli.File?) -> u8 {
 
 fn play_random(geometry: Geometry, options: Chance) -> u8 {
   var rng = random.new(options.seed)
+  style: chaos.Style = if options.failover { :unattended } else { :attended }
   transcribe(geometry, (edit session, print) => {
-    if options.failover { print(session.run(:step(:failover(true)))) }
+    if style.opening is some(step) { print(session.run(:step(step))) }
     for _ in 0..options.steps {
-      command: Command = if options.failover {
-        chaos.next_unattended(session.cluster, session.client, edit rng)
-      } else {
-        :step(chaos.next_step(session.cluster, edit rng))
-      }
-
+      command = chaos.next_command(style, session.cluster, session.client, edit rng)
       print(session.run(command))
     }
 

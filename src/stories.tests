@@ -25,7 +25,7 @@ pub fn tell(edit cluster: Cluster, commands: Str) -> ignorable List<Text> {
   lines
 }
 
-const three_regions = Geometry { blocks: 6, region_size: 2, journal_size: 2 }
+pub const three_regions = Geometry { blocks: 6, region_size: 2, journal_size: 2 }
 
 // A cluster of three regions of two blocks, after these commands.
 pub fn after(commands: Str) -> Cluster {

@@ -1,11 +1,13 @@
 // A checker for random runs and searches. After every step it audits a cluster and its client in
 // full, and holds them to the rules about failover and the client's order.
 import json { Json }
+import random { Rng }
 import ./audit { Audit }
-import ./chaos
+import ./chaos { Style }
 import ./client { Change, Client }
 import ./cluster { Cluster, Step }
 import ./decisions { Entry }
+import ./script { Command }
 import ./volume { Block, Geometry, Side }
 
 pub data Watched {
@@ -25,29 +27,38 @@ pub fn Watched.new(geometry: Geometry) -> Watched {
   Watched { cluster: Cluster.new(geometry), audit: Audit.new() }
 }
 
-pub fn Watched.play(edit self, step: Step) {
-  @watch(step)
-  @serve_client()
-}
-
-// The write's text is its place in the client's order, so other writes mustn't be numbers.
-pub fn Watched.submit(edit self, block: Block) {
-  @client.submit(Change { block, value: "{@client.finished + @client.unfinished.size}" })
-  @serve_client()
-}
-
-fn Watched.serve_client(edit self) {
-  while @client.send(@cluster) is some(sending) {
-    @watch(:write(sending.side, sending.write.block, sending.write.value))
+// Plays the command as a session would, and returns what was decided. The text of a client's write
+// is replaced by its place in the client's order, so other writes mustn't be numbers.
+pub fn Watched.run(edit self, command: Command) -> ignorable List<Entry> {
+  var log = List<Entry>()
+  if command is :step(step) { log = @watch(step) }
+  if command is :submit(change) {
+    @client.submit(Change { ..change, value: "{@client.finished + @client.unfinished.size}" })
   }
+
+  while @client.send(@cluster) is some(sending) {
+    log += @watch(:write(sending.side, sending.write.block, sending.write.value))
+  }
+
+  log
 }
 
-fn Watched.watch(edit self, step: Step) {
+pub fn Watched.play(edit self, step: Step) -> ignorable List<Entry> { @run(:step(step)) }
+
+pub fn Watched.submit(edit self, block: Block) { @run(:submit(Change { block, value: "" })) }
+
+pub fn Watched.play_random(edit self, style: Style, edit rng: Rng) -> ignorable List<Entry> {
+  @run(chaos.next_command(style, @cluster, @client, edit rng))
+}
+
+fn Watched.watch(edit self, step: Step) -> List<Entry> {
   if step == :failover(true) { @demoted = [false; 2] }
-  for entry in @cluster.play(step) { @observe(step, entry) }
+  log = @cluster.play(step)
+  for entry in log { @observe(step, entry) }
   @audit.inspect(@cluster)
   @expect_client_order()
   if @cluster.a.has_failover and @cluster.network.is_quiet() { @expect_nobody_waiting() }
+  log
 }
 
 fn Watched.observe(edit self, step: Step, entry: Entry) {
