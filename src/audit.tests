@@ -24,10 +24,10 @@ fn acknowledging(id: Size) -> Audit {
 }
 
 test "it notices a lost write, but allows a later one" {
-  cluster = after("promote a; write a 0 x; write a 0 x")
+  cluster = after("promote a; write a 0 x; write a 0 x").cluster
   expect acknowledging(each(1, 2)).inspect(cluster) succeeds
   expect acknowledging(3).inspect(cluster) fails :write_lost
-  expect acknowledging(1).inspect(after("")) fails :write_lost
+  expect acknowledging(1).inspect(after("").cluster) fails :write_lost
 }
 
 test "it notices an outdated or foreign disk in use" {
@@ -66,7 +66,7 @@ test "it notices a disk that's discarded without an operator's order" {
 }
 
 test "it notices a difference, unless a mark or a journal on either disk covers it" {
-  var cluster = after("crash a; crash b")
+  var cluster = after("crash a; crash b").cluster
   side = each(Side.all)
   var disk = copy cluster.server(side).disk
   disk.store(3, :written(Write { id: 1, block: 3, value: "x" }))
@@ -83,7 +83,7 @@ test "it notices a difference, unless a mark or a journal on either disk covers 
 }
 
 test "it notices any difference between disks that are in sync and at rest" {
-  var cluster = after("promote a; write a 3 x")
-  cluster.server(:b) = after("").b
+  var cluster = after("promote a; write a 3 x").cluster
+  cluster.server(:b) = after("").cluster.b
   expect Audit.new().inspect(cluster) fails :disks_differ
 }

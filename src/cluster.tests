@@ -1,6 +1,7 @@
 import random
 import ./audit { Audit }
-import ./stories { after, decided, disks, three_regions }
+import ./session { Session }
+import ./stories { after, decided, disks, tell, three_regions }
 import ./volume { Block, Write }
 import ./watched { Watched }
 
@@ -12,14 +13,15 @@ fn disk_with(value: Str, blocks: [Block]) -> Disk {
   disk
 }
 
-fn alone_on_b() -> Cluster {
-  var newer = disk_with("new", [1, 2])
-  newer.begin_alone(:b)
-  Cluster.with_disks(disk_with("old", [2, 4]), newer)
+// The machines have just started with these disks, and meet at the next command.
+fn with_disks(take a: Disk, take b: Disk) -> Session {
+  session.starting_from(Cluster.with_disks(a, b))
 }
 
-fn Cluster.lines(edit self, step: Step) -> ignorable List<Text> {
-  @play(step).map(entry => "{entry}")
+fn alone_on_b() -> Session {
+  var newer = disk_with("new", [1, 2])
+  newer.begin_alone(:b)
+  with_disks(disk_with("old", [2, 4]), newer)
 }
 
 test "a new cluster is in sync" {
@@ -29,8 +31,8 @@ test "a new cluster is in sync" {
 }
 
 test "the newer disk copies the blocks that either has marked" {
-  var cluster = alone_on_b()
-  expect cluster.lines(:release) == [
+  var story = alone_on_b()
+  expect tell(edit story, "release") == [
     "b: chooses b as the source: its history continues the other's",
     "a: chooses b as the source: its history continues the other's",
     "a: records its disk as outdated",
@@ -41,27 +43,26 @@ test "the newer disk copies the blocks that either has marked" {
     "b: is in sync, in generation g2b",
     "a: is in sync, in generation g2b",
   ]
-  expect cluster.a.disk == cluster.b.disk
+  expect story.cluster.a.disk == story.cluster.b.disk
 }
 
 test "a copy resumes after a power cut at any disk update" {
   side = each(Side.all)
-  var cluster = alone_on_b()
-  cluster.lines(:hold)
-  cluster.lines(:crash_after(side, each(1, 2, 3, 4, 5)))
-  expect cluster.lines(:release).has("{side.name}: loses power just after a disk update")
-  cluster.lines(:restart(node_of(side)))
-  expect cluster.a.disk == cluster.b.disk
-  expect cluster.a.disk.blocks.map(content => "{content}").join(" ") == ". new new . . ."
+  var story = alone_on_b()
+  tell(edit story, "hold; crash {side.name} after {each(1, 2, 3, 4, 5)}")
+  expect tell(edit story, "release").has("{side.name}: loses power just after a disk update")
+  tell(edit story, "restart {side.name}")
+  expect story.cluster.a.disk == story.cluster.b.disk
+  expect disks(story) == ". new new . . . / . new new . . ."
 }
 
 test "the audit notices a difference that no mark covers" {
   var forgetful = disk_with("x", [1])
   forgetful.unmark(1)
-  var cluster = Cluster.with_disks(forgetful, disk_with("x", []))
-  expect Audit.new().inspect(cluster) fails :hidden_difference
-  cluster.lines(:release)
-  expect Audit.new().inspect(cluster) fails :disks_differ
+  var story = with_disks(forgetful, disk_with("x", []))
+  expect Audit.new().inspect(story.cluster) fails :hidden_difference
+  tell(edit story, "release")
+  expect Audit.new().inspect(story.cluster) fails :disks_differ
 }
 
 test "the audit reads a foreign disk, whatever its server reports" {
@@ -82,12 +83,12 @@ test "the audit notices foreign data on a current disk" {
 test "two outdated disks stop the copy, and the audit notices" {
   var outdated = disk_with("x", [1])
   outdated.outdate()
-  var cluster = Cluster.with_disks(outdated, outdated)
-  expect cluster.lines(:release) == [
+  var story = with_disks(outdated, outdated)
+  expect tell(edit story, "release") == [
     "b: stops the copy for an operator: the only possible source is outdated",
     "a: stops the copy for an operator: the only possible source is outdated",
   ]
-  expect Audit.new().inspect(cluster) fails :no_current_disk
+  expect Audit.new().inspect(story.cluster) fails :no_current_disk
 }
 
 test "a command about a cable says so if it can't apply" {

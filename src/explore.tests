@@ -5,7 +5,7 @@ import xxh
 import ./chaos
 import ./cluster { Step }
 import ./network { Node, Route, node_of, routes }
-import ./stories { steps_in }
+import ./stories { commands_in }
 import ./volume { Count, Geometry, Side }
 import ./watched { Watched }
 
@@ -131,7 +131,7 @@ data Reach { states: Int, waiting_for_journal: Int, led_by: [Int; 2] }
 fn explore(opening: Str, budget: Budget, writes: Size = 0, journal_size: Count = 1) -> Reach {
   geometry = Geometry { blocks: 2, region_size: 1, journal_size }
   var start = Watched.new(geometry)
-  for step in steps_in("{opening}; hold", geometry) { start.play(step) }
+  for command in commands_in("{opening}; hold", geometry) { start.run(command) }
   for _ in 0..writes { start.submit(0) }
 
   var seen = Set<(u64, Budget)>()  // Whole states would take gigabytes, so it keeps their hashes.

@@ -65,7 +65,7 @@ test "the setting reaches a server that's down, and survives a crash and a swap"
 
 test "a demoted server takes no lead until it restarts, or failover is turned on again" {
   demoted = "{led_by_a}; crash b; demote a"
-  expect after("{demoted}; crash t; promote a; restart t").a.role == :secondary
+  expect after("{demoted}; crash t; promote a; restart t").cluster.a.role == :secondary
   expect decided(demoted, each("crash a; restart a", "failover on")).last_items(2)
     == ["t: backs a in generation g2a", "a: becomes the primary by itself"]
 }
@@ -78,7 +78,7 @@ const backed_late = "{led_by_a}; hold; crash a; deliver a b; deliver a t; delive
 
 test "a late backing doesn't promote a server that has become outdated" {
   met = "{backed_late}; restart a; deliver b a; deliver a b 2; cut a b; deliver a b"
-  expect after(met).b.disk.is_outdated
+  expect after(met).cluster.b.disk.is_outdated
   expect decided(met, "deliver t b") == []
 }
 
@@ -106,7 +106,7 @@ test "a takes the lead with b's consent, if they're in sync and neither leads" {
 }
 
 test "a server that returns doesn't take the lead back, or even ask for it" {
-  cluster = after("failover on; crash a; restart a; hold; failover on")
+  cluster = after("failover on; crash a; restart a; hold; failover on").cluster
   expect cluster.a.role == :secondary and cluster.b.role == :primary and cluster.network.is_quiet()
 }
 

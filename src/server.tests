@@ -10,8 +10,8 @@ test "a server is promoted with its peer's consent, and only one at a time" {
 }
 
 test "two servers that ask at once are both refused" {
-  cluster = after("hold; promote a; promote b; release")
-  expect cluster.a.role == :secondary and cluster.b.role == :secondary
+  story = after("hold; promote a; promote b; release")
+  expect story.cluster.a.role == :secondary and story.cluster.b.role == :secondary
 }
 
 test "a candidate gives up when its connection closes" {
@@ -33,11 +33,11 @@ test "the target of a copy isn't promoted" {
 }
 
 test "a write is acknowledged only once it's on both disks" {
-  var cluster = after("promote a; hold")
-  expect tell(edit cluster, "write a 3 x; deliver a b") == ["a: adds region 1 to its journal"]
-  expect disks(cluster) == ". . . x . . / . . . x . ."
-  expect tell(edit cluster, "demote a") == ["a: refuses demotion: it has writes in flight"]
-  expect tell(edit cluster, "deliver b a")
+  var story = after("promote a; hold")
+  expect tell(edit story, "write a 3 x; deliver a b") == ["a: adds region 1 to its journal"]
+  expect disks(story) == ". . . x . . / . . . x . ."
+  expect tell(edit story, "demote a") == ["a: refuses demotion: it has writes in flight"]
+  expect tell(edit story, "deliver b a")
     == ["a: acknowledges write 1 (block 3 = x), which is on both disks"]
 }
 
@@ -48,22 +48,22 @@ test "only the primary takes writes" {
 }
 
 test "a region with a write in flight stays in the journal" {
-  var cluster = after("promote a; write a 0 x; write a 2 y; hold; write a 1 z")
-  expect tell(edit cluster, "write a 4 p; write a 3 q") == [
+  var story = after("promote a; write a 0 x; write a 2 y; hold; write a 1 z")
+  expect tell(edit story, "write a 4 p; write a 3 q") == [
     "a: adds region 2 to its journal, in place of region 1",
     "a: holds back write 5 (block 3 = q): every region in its journal has a write in flight",
   ]
-  tell(edit cluster, "release")
-  expect disks(cluster) == "x z y q p . / x z y q p ."
+  tell(edit story, "release")
+  expect disks(story) == "x z y q p . / x z y q p ."
 }
 
 test "the journal covers a write that a power cut kept from the peer" {
-  var cluster = after("promote b; write b 0 x; crash b after 2; write b 5 y")
-  expect disks(cluster) == "x . . . . . / x . . . . y"
-  lines = tell(edit cluster, "restart b")
+  var story = after("promote b; write b 0 x; crash b after 2; write b 5 y")
+  expect disks(story) == "x . . . . . / x . . . . y"
+  lines = tell(edit story, "restart b")
   expect lines.has("b: marks blocks 0-1, 4-5, from its journal")
   expect lines.has("b: copies blocks 0-1, 4-5")
-  expect disks(cluster) == "x . . . . y / x . . . . y"
+  expect disks(story) == "x . . . . y / x . . . . y"
 }
 
 test "a primary that stepped down leaves nothing to copy after a crash" {
@@ -72,17 +72,17 @@ test "a primary that stepped down leaves nothing to copy after a crash" {
 }
 
 test "a primary that is cut off holds its writes, and makes them in order when its peer is back" {
-  var cluster = after("promote a; cut a t; hold; write a 1 x; write a 1 y; cut a b; release")
-  expect tell(edit cluster, "write a 2 z")
+  var story = after("promote a; cut a t; hold; write a 1 x; write a 1 y; cut a b; release")
+  expect tell(edit story, "write a 2 z")
     == ["a: holds back write 3 (block 2 = z): it has neither its peer nor the tiebreaker's backing"]
-  expect disks(cluster) == ". y . . . . / . . . . . ."
-  expect tell(edit cluster, "heal a b").count(line => line.starts_with("a: acknowledges")) == 3
-  expect disks(cluster) == ". y z . . . / . y z . . ."
+  expect disks(story) == ". y . . . . / . . . . . ."
+  expect tell(edit story, "heal a b").count(line => line.starts_with("a: acknowledges")) == 3
+  expect disks(story) == ". y z . . . / . y z . . ."
 }
 
 test "a primary carries on alone with backing, and later copies just what it changed" {
-  var cluster = after("promote a; write a 0 x")
-  expect tell(edit cluster, "cut a b; write a 4 y") == [
+  var story = after("promote a; write a 0 x")
+  expect tell(edit story, "cut a b; write a 4 y") == [
     "b: loses its peer",
     "a: loses its peer",
     "t: backs a in generation g1a",
@@ -92,79 +92,77 @@ test "a primary carries on alone with backing, and later copies just what it cha
     "b: records its disk as outdated",
     "a: acknowledges write 2 (block 4 = y) alone, and keeps the block marked",
   ]
-  expect tell(edit cluster, "promote b") == ["b: refuses promotion: its disk is outdated"]
-  expect tell(edit cluster, "heal a b").has("a: copies block 4")
-  expect disks(cluster) == "x . . . y . / x . . . y ."
-  expect tell(edit cluster, "crash a; promote b").has("b: becomes the primary")
+  expect tell(edit story, "promote b") == ["b: refuses promotion: its disk is outdated"]
+  expect tell(edit story, "heal a b").has("a: copies block 4")
+  expect disks(story) == "x . . . y . / x . . . y ."
+  expect tell(edit story, "crash a; promote b").has("b: becomes the primary")
 }
 
 test "a failover undoes the old primary's interrupted write" {
-  var cluster =
-    after("promote a; write a 0 x; crash a after 1; write a 0 y; promote b; write b 5 z")
-  expect disks(cluster) == "y . . . . . / x . . . . z"
-  expect tell(edit cluster, "restart a").has("b: copies blocks 0-1, 5")
-  expect disks(cluster) == "x . . . . z / x . . . . z"
+  var story = after("promote a; write a 0 x; crash a after 1; write a 0 y; promote b; write b 5 z")
+  expect disks(story) == "y . . . . . / x . . . . z"
+  expect tell(edit story, "restart a").has("b: copies blocks 0-1, 5")
+  expect disks(story) == "x . . . . z / x . . . . z"
 }
 
 test "an isolated primary steps down when it meets the server that replaced it" {
-  var cluster = after("promote a; cut a t; cut a b; write a 0 x; promote b; write b 1 y")
-  lines = tell(edit cluster, each("heal a b", "heal a t"))
+  var story = after("promote a; cut a t; cut a b; write a 0 x; promote b; write b 1 y")
+  lines = tell(edit story, each("heal a b", "heal a t"))
   expect lines.has("a: steps down") and lines.has("a: never acknowledges write 1 (block 0 = x)")
-  tell(edit cluster, "heal a b")
-  expect disks(cluster) == ". y . . . . / . y . . . ."
+  tell(edit story, "heal a b")
+  expect disks(story) == ". y . . . . / . y . . . ."
 }
 
 test "when both ask the tiebreaker at once, only the first is backed" {
-  var cluster = after("promote a; hold; cut a b; deliver a b; deliver b a; promote b")
-  lines = tell(edit cluster, "deliver b t 2; deliver a t; release")
+  var story = after("promote a; hold; cut a b; deliver a b; deliver b a; promote b")
+  lines = tell(edit story, "deliver b t 2; deliver a t; release")
   expect lines.has("t: won't back a: its vote in generation g1a went to b")
-  expect cluster.a.role == :secondary and cluster.b.role == :primary
+  expect story.cluster.a.role == :secondary and story.cluster.b.role == :primary
 }
 
 test "if the vote's winner is outdated before using it, neither leads until they meet" {
-  var cluster = after("cut a b; hold; promote b; deliver b t; timeout b t")
-  tell(edit cluster, "heal a b; deliver b a; deliver a b 2; cut a b; release")
-  expect tell(edit cluster, "promote a; promote b") == [
+  var story = after("cut a b; hold; promote b; deliver b t; timeout b t")
+  tell(edit story, "heal a b; deliver b a; deliver a b 2; cut a b; release")
+  expect tell(edit story, "promote a; promote b") == [
     "t: won't back a: its vote in generation g1a went to b",
     "a: refuses promotion: the tiebreaker's vote went to its peer",
     "b: refuses promotion: its disk is outdated",
   ]
-  expect tell(edit cluster, "heal a b; promote a").has("a: becomes the primary")
+  expect tell(edit story, "heal a b; promote a").has("a: becomes the primary")
 }
 
 const vote_taken = "a: refuses promotion: the tiebreaker's vote went to its peer"
 
 test "a vote whose winner is cut off stands until a restarted tiebreaker has heard from both" {
-  var cluster = after("failover on; cut a t; hold; cut a b; deliver a b; deliver b t; cut b t")
-  expect tell(edit cluster, "release; heal a t; failover off; promote a").has(vote_taken)
-  expect tell(edit cluster, "crash t; restart t; promote a")
+  var story = after("failover on; cut a t; hold; cut a b; deliver a b; deliver b t; cut b t")
+  expect tell(edit story, "release; heal a t; failover off; promote a").has(vote_taken)
+  expect tell(edit story, "crash t; restart t; promote a")
     .has("a: refuses promotion: the tiebreaker can't tell whether its disk is outdated")
-  expect tell(edit cluster, "heal b t; promote a").has("a: becomes the primary")
+  expect tell(edit story, "heal b t; promote a").has("a: becomes the primary")
 }
 
 test "a vote stands even if its winner's promotion was refused" {
-  var cluster = after("promote a; hold; timeout a b; deliver a b; promote b; deliver b t 2")
-  expect tell(edit cluster, "deliver a b")
+  var story = after("promote a; hold; timeout a b; deliver a b; promote b; deliver b t 2")
+  expect tell(edit story, "deliver a b")
     .has("b: refuses promotion: a connection changed while it was asking")
-  tell(edit cluster, "deliver b a 2; deliver a b; cut a b; release")
-  expect tell(edit cluster, "promote a").has(vote_taken)
-  expect tell(edit cluster, "crash t; restart t; promote a").has("a: becomes the primary")
+  tell(edit story, "deliver b a 2; deliver a b; cut a b; release")
+  expect tell(edit story, "promote a").has(vote_taken)
+  expect tell(edit story, "crash t; restart t; promote a").has("a: becomes the primary")
 }
 
 test "a server that's promoted by a late consent acknowledges nothing" {
-  var cluster = after("hold; promote a; deliver a b; timeout b a; deliver a b")
-  tell(edit cluster, "promote b; deliver b t 2; deliver t b; write b 0 x")
-  expect tell(edit cluster, "deliver b a") == ["a: becomes the primary"]
-  expect tell(edit cluster, "write a 0 y; release")
-    .has("a: never acknowledges write 2 (block 0 = y)")
-  expect disks(cluster) == "x . . . . . / x . . . . ."
+  var story = after("hold; promote a; deliver a b; timeout b a; deliver a b")
+  tell(edit story, "promote b; deliver b t 2; deliver t b; write b 0 x")
+  expect tell(edit story, "deliver b a") == ["a: becomes the primary"]
+  expect tell(edit story, "write a 0 y; release").has("a: never acknowledges write 2 (block 0 = y)")
+  expect disks(story) == "x . . . . . / x . . . . ."
 }
 
 test "a server that is alone stops writing while it's without the tiebreaker" {
-  var cluster = after("promote a; crash b; crash t")
-  expect tell(edit cluster, "write a 0 x")
+  var story = after("promote a; crash b; crash t")
+  expect tell(edit story, "write a 0 x")
     == ["a: holds back write 1 (block 0 = x): it has neither its peer nor the tiebreaker's backing"]
-  expect tell(edit cluster, "restart t")
+  expect tell(edit story, "restart t")
     .has("a: acknowledges write 1 (block 0 = x) alone, and keeps the block marked")
 }
 
@@ -183,37 +181,37 @@ test "the two servers need no tiebreaker while they have each other" {
 }
 
 test "a write during a copy isn't overwritten by it" {
-  var cluster = after("promote a; cut a b; write a 0 x; hold; heal a b")
-  expect tell(edit cluster, "deliver b a; deliver a b 2; deliver b a 2").has("a: copies block 0")
-  tell(edit cluster, "write a 0 y; release")
-  expect disks(cluster) == "y . . . . . / y . . . . ."
+  var story = after("promote a; cut a b; write a 0 x; hold; heal a b")
+  expect tell(edit story, "deliver b a; deliver a b 2; deliver b a 2").has("a: copies block 0")
+  tell(edit story, "write a 0 y; release")
+  expect disks(story) == "y . . . . . / y . . . . ."
 }
 
 const swapped = "promote a; write a 0 x; crash b; swap b"
 
 test "unrelated histories stop the copy, and the primary carries on" {
-  var cluster = after(swapped)
-  lines = tell(edit cluster, "restart b; write a 1 y; promote b; discard a")
+  var story = after(swapped)
+  lines = tell(edit story, "restart b; write a 1 y; promote b; discard a")
   expect lines.has("a: stops the copy for an operator: the histories are unrelated")
   expect lines.has("b: stops the copy for an operator: the histories are unrelated")
   expect lines.has("b: refuses promotion: its disk belongs to another volume")
   expect lines.has("a: refuses discarding: its disk holds this volume")
-  expect disks(cluster) == "x y . . . . / ? ? ? ? ? ?"
+  expect disks(story) == "x y . . . . / ? ? ? ? ? ?"
 }
 
 test "once the operator discards the foreign disk, every block is copied" {
-  var cluster = after("{swapped}; restart b")
-  expect tell(edit cluster, "discard b").has("a: copies blocks 0-5")
-  expect disks(cluster) == "x . . . . . / x . . . . ."
-  expect tell(edit cluster, "discard b")
+  var story = after("{swapped}; restart b")
+  expect tell(edit story, "discard b").has("a: copies blocks 0-5")
+  expect disks(story) == "x . . . . . / x . . . . ."
+  expect tell(edit story, "discard b")
     == ["b: refuses discarding: no copy is stopped for an operator"]
 }
 
 test "a full copy resumes where a power cut stopped it" {
-  var cluster = after("{swapped}; restart b; crash b after 6; discard b")
-  expect disks(cluster) == "x . . . . . / x . . ? ? ?"
-  expect tell(edit cluster, "restart b").has("a: copies blocks 2-5")
-  expect disks(cluster) == "x . . . . . / x . . . . ."
+  var story = after("{swapped}; restart b; crash b after 6; discard b")
+  expect disks(story) == "x . . . . . / x . . ? ? ?"
+  expect tell(edit story, "restart b").has("a: copies blocks 2-5")
+  expect disks(story) == "x . . . . . / x . . . . ."
 }
 
 test "a swap needs a server that's down, and a current disk in the other" {

@@ -1,7 +1,10 @@
 // The real rules never breach the audit, so these tests tell it of things that never happened.
 import ./decisions { Decision, Entry }
-import ./stories { steps_in }
+import ./stories { tell }
 import ./volume { Write }
+
+// Lets another test tell a story of a cluster that no script could make.
+pub fn starting_from(take cluster: Cluster) -> Session { Session { cluster } }
 
 fn misled_by(decision: Decision) -> Session {
   var session = Session.new(Geometry { blocks: 2 })
@@ -14,13 +17,9 @@ pub fn missing_a_write() -> Session {
   misled_by(:acknowledged(Write { id: 1, block: 0, value: "x" }, false))
 }
 
-fn Session.tell(edit self, commands: Str) {
-  for step in steps_in(commands, @cluster.a.disk.geometry) { _ = @run(:step(step)) }
-}
-
 test "the disks are inspected after a promotion, and after a resynchronization" {
   var session = missing_a_write()
-  session.tell(each("promote a", "crash a; failover on", "timeout a b"))
+  tell(edit session, each("promote a", "crash a; failover on", "timeout a b"))
   expect session.breach == :write_lost
 }
 
@@ -32,20 +31,20 @@ test "the disks are inspected at the end" {
 
 test "a foreign disk is inspected before it's discarded or swapped out" {
   var session = misled_by(:swapped)
-  session.tell(each("discard a", "swap a"))
+  tell(edit session, each("discard a", "swap a"))
   expect session.breach == :unrelated_copied
 }
 
 test "a breach is reported even if the disks are right again by the end" {
   var session = missing_a_write()
-  session.tell("promote a; write a 0 x")
+  tell(edit session, "promote a; write a 0 x")
   expect session.audit.inspect(session.cluster) succeeds
   expect session.finish().contains("audit: FAILED")
 }
 
 test "a decision that breaks a rule is a breach" {
   var session = misled_by(:outdated)
-  session.tell("promote a")
+  tell(edit session, "promote a")
   expect session.breach == :outdated_used
 }
 
