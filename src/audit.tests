@@ -1,8 +1,9 @@
-// The real rules never breach the audit, so these tests feed it false reports.
+// The real rules never breach the audit, so these tests feed it false reports, and show it disks
+// that no script could make.
+import ./cluster { disk_with, with_disks }
 import ./history { Generation }
 import ./network { Node }
-import ./server { Server }
-import ./stories { after }
+import ./stories { after, tell }
 import ./tiebreaker { Ruling }
 import ./volume { Write }
 
@@ -65,25 +66,58 @@ test "it notices a disk that's discarded without an operator's order" {
   expect hearing([(:b, :swapped), (:b, :discarded)], step) fails :unrelated_copied
 }
 
-test "it notices a difference, unless a mark or a journal on either disk covers it" {
-  var cluster = after("crash a; crash b").cluster
-  side = each(Side.all)
-  var disk = copy cluster.server(side).disk
-  disk.store(3, :written(Write { id: 1, block: 3, value: "x" }))
-  disk.mark([2])
-  disk.activate(0, none)
-  cluster.server(side) = Server.new(side, disk)
-  expect Audit.new().inspect(cluster) fails :hidden_difference
+fn inspect_disks(audit: Audit, a: Disk, b: Disk) { audit.inspect(with_disks(a, b).cluster) }
 
-  keeper = each(Side.all)
-  disk = cluster.server(keeper).disk
-  if each(true, false) { disk.mark([3]) } else { disk.activate(1, none) }
-  cluster.server(keeper) = Server.new(keeper, disk)
-  expect Audit.new().inspect(cluster) succeeds
+fn new_disk() -> Disk { disk_with("x", []) }
+
+// It has a write in block 5, which is in region 1, and no mark.
+fn forgetful_disk() -> Disk {
+  var disk = disk_with("x", [5])
+  disk.unmark(5)
+  disk
 }
 
-test "it notices any difference between disks that are in sync and at rest" {
-  var cluster = after("promote a; write a 3 x").cluster
-  cluster.server(:b) = after("").cluster.b
-  expect Audit.new().inspect(cluster) fails :disks_differ
+test "it notices a difference, unless a mark or a journal on either disk covers it" {
+  var disks = [new_disk(), new_disk()]
+  (changed, keeper) = (each(0, 1), each(0, 1))
+  disks[changed] = forgetful_disk()
+  expect inspect_disks(Audit.new(), disks[0], disks[1]) fails :hidden_difference
+
+  disks[changed].mark([4])
+  disks[changed].activate(0, none)
+  expect inspect_disks(Audit.new(), disks[0], disks[1]) fails :hidden_difference
+
+  if each(true, false) { disks[keeper].mark([5]) } else { disks[keeper].activate(1, none) }
+  expect inspect_disks(Audit.new(), disks[0], disks[1]) succeeds
+}
+
+test "it notices any difference between disks that are in sync and at rest, covered or not" {
+  var forgetful = forgetful_disk()
+  if each(true, false) { forgetful.activate(1, none) }
+  var story = with_disks(forgetful, new_disk())
+  tell(edit story, "release")
+  expect Audit.new().inspect(story.cluster) fails :disks_differ
+}
+
+test "it reads a foreign disk, whatever its server reports" {
+  audit = hearing([(:b, :swapped)], :swap(:b))
+  var stranger = Disk.foreign(new_disk().geometry)
+  expect inspect_disks(audit, new_disk(), stranger) succeeds
+
+  if each(true, false) { stranger.store(5, :empty) } else { stranger.forget_history() }
+  expect inspect_disks(audit, new_disk(), stranger) fails :unrelated_copied
+}
+
+test "it notices foreign data on a current disk" {
+  var spoiled = new_disk()
+  spoiled.store(5, :foreign)
+  expect inspect_disks(Audit.new(), spoiled, spoiled) fails :outdated_used
+}
+
+test "it notices two outdated disks" {
+  var outdated = disk_with("x", [1])
+  outdated.outdate()
+  var story = with_disks(outdated, outdated)
+  tell(edit story, "release")
+  expect Audit.new().inspect(story.cluster) fails :no_current_disk
 }

@@ -1,12 +1,11 @@
 import random
-import ./audit { Audit }
 import ./session { Session }
 import ./stories { after, decided, disks, tell, three_regions }
 import ./volume { Block, Write }
 import ./watched { Watched }
 
 // A new disk on which these blocks have been written, and marked.
-fn disk_with(value: Str, blocks: [Block]) -> Disk {
+pub fn disk_with(value: Str, blocks: [Block]) -> Disk {
   var disk = Disk.new(Geometry { blocks: 6 })
   disk.mark(blocks)
   for block in blocks { disk.write(Write { id: 1, block, value }) }
@@ -14,7 +13,7 @@ fn disk_with(value: Str, blocks: [Block]) -> Disk {
 }
 
 // The machines have just started with these disks, and meet at the next command.
-fn with_disks(take a: Disk, take b: Disk) -> Session {
+pub fn with_disks(take a: Disk, take b: Disk) -> Session {
   session.starting_from(Cluster.with_disks(a, b))
 }
 
@@ -56,31 +55,7 @@ test "a copy resumes after a power cut at any disk update" {
   expect disks(story) == ". new new . . . / . new new . . ."
 }
 
-test "the audit notices a difference that no mark covers" {
-  var forgetful = disk_with("x", [1])
-  forgetful.unmark(1)
-  var story = with_disks(forgetful, disk_with("x", []))
-  expect Audit.new().inspect(story.cluster) fails :hidden_difference
-  tell(edit story, "release")
-  expect Audit.new().inspect(story.cluster) fails :disks_differ
-}
-
-test "the audit reads a foreign disk, whatever its server reports" {
-  var audit = Audit.new(), stranger = Disk.foreign(Geometry { blocks: 6 })
-  audit.observe(:swap(:b), Entry { node: :b, decision: :swapped })
-  expect audit.inspect(Cluster.with_disks(disk_with("x", []), stranger)) succeeds
-
-  if each(true, false) { stranger.store(5, :empty) } else { stranger.forget_history() }
-  expect audit.inspect(Cluster.with_disks(disk_with("x", []), stranger)) fails :unrelated_copied
-}
-
-test "the audit notices foreign data on a current disk" {
-  var spoiled = disk_with("x", [])
-  spoiled.store(5, :foreign)
-  expect Audit.new().inspect(Cluster.with_disks(spoiled, spoiled)) fails :outdated_used
-}
-
-test "two outdated disks stop the copy, and the audit notices" {
+test "two outdated disks stop the copy" {
   var outdated = disk_with("x", [1])
   outdated.outdate()
   var story = with_disks(outdated, outdated)
@@ -88,7 +63,6 @@ test "two outdated disks stop the copy, and the audit notices" {
     "b: stops the copy for an operator: the only possible source is outdated",
     "a: stops the copy for an operator: the only possible source is outdated",
   ]
-  expect Audit.new().inspect(story.cluster) fails :no_current_disk
 }
 
 test "a command about a cable says so if it can't apply" {
