@@ -9,15 +9,34 @@ import ./stories { commands_in }
 import ./volume { Count, Geometry, Side }
 import ./watched { Watched }
 
+// The kinds of step that a search may only take so many times. A link failure only strikes the link
+// between the servers, and a switch turns failover on or off.
+type Kind = failure | order | link_failure | switch | flush
+
 data Budget {
   failures: Size = 0,
   orders: Size = 0,
-  link_failures: Size = 0,  // These only strike the link between the servers.
-  switches: Size = 0,       // Each turns failover on or off.
+  link_failures: Size = 0,
+  switches: Size = 0,
   flushes: Size = 0,
 }
 
-fn Budget.after_failure(self) -> Budget { Budget { ..self, failures: @failures - 1 } }
+fn Budget.count(self, kind: Kind) -> edit Size {
+  match kind {
+    :failure => @failures
+    :order => @orders
+    :link_failure => @link_failures
+    :switch => @switches
+    :flush => @flushes
+  }
+}
+
+// What's left after a step of this kind, if it allows one.
+fn Budget.after(self, kind: Kind) -> Budget? {
+  var rest = self
+  rest.count(kind) = try Size.of(@count(kind) - 1)
+  rest
+}
 
 fn failures(run: Watched) -> List<Step> {
   network = run.cluster.network
@@ -40,7 +59,6 @@ fn failures(run: Watched) -> List<Step> {
 }
 
 const link = Route { from: :a, to: :b }
-const link_failures: List<Step> = [:cut(link), :time_out(link), :time_out(link.reversed())]
 
 fn orders(run: Watched) -> List<Step> {
   Side.all.flat_map(side => {
@@ -50,6 +68,16 @@ fn orders(run: Watched) -> List<Step> {
       [:promote(side)]
     }
   })
+}
+
+fn steps_of(kind: Kind, run: Watched) -> List<Step> {
+  match kind {
+    :failure => failures(run)
+    :order => orders(run)
+    :link_failure => [:cut(link), :time_out(link), :time_out(link.reversed())]
+    :switch => [:failover(true), :failover(false)]
+    :flush => [:flush(:a), :flush(:b)]
+  }
 }
 
 // Deliveries and repairs cost nothing.
@@ -83,33 +111,24 @@ fn interruptions(run: Watched, step: Step) -> List<Watched> {
   outcomes
 }
 
-// Each state that can come next, with the budget that it leaves.
+// A step, and the budget that it leaves. A free step has no kind.
+data Choice { step: Step, rest: Budget, kind: Kind? = none }
+
+// Each state that can come next, with the budget that it leaves. At the cost of a failure, a power
+// cut may interrupt any step that isn't a failure itself.
 fn successors(run: Watched, left: Budget) -> List<(Watched, Budget)> {
-  var steps = free_steps(run).map(step => (step, left))
-  if left.orders > 0 {
-    steps += orders(run).map(step => (step, Budget { ..left, orders: left.orders - 1 }))
+  var choices = free_steps(run).map(step => Choice { step, rest: left })
+  for kind in Kind.all {
+    rest = left.after(kind) else continue
+    choices += steps_of(kind, run).map(step => Choice { step, rest, kind })
   }
 
-  if left.link_failures > 0 {
-    rest = Budget { ..left, link_failures: left.link_failures - 1 }
-    steps += link_failures.map(step => (step, rest))
-  }
-
-  if left.switches > 0 {
-    rest = Budget { ..left, switches: left.switches - 1 }
-    steps += [(:failover(true), rest), (:failover(false), rest)]
-  }
-
-  if left.flushes > 0 {
-    rest = Budget { ..left, flushes: left.flushes - 1 }
-    steps += Side.all.map(side => (Step.flush(side), rest))
-  }
-
-  var found = steps.map(((step, budget)) => (after_step(run, step), budget))
-  if left.failures == 0 { return found }
-  for step in failures(run) { found.push((after_step(run, step), left.after_failure())) }
-  for (step, budget) in steps {
-    for outcome in interruptions(run, step) { found.push((outcome, budget.after_failure())) }
+  var found = List<(Watched, Budget)>()
+  for choice in choices {
+    found.push((after_step(run, choice.step), choice.rest))
+    if choice.kind != :failure and choice.rest.after(:failure) is some(rest) {
+      for outcome in interruptions(run, choice.step) { found.push((outcome, rest)) }
+    }
   }
 
   found
