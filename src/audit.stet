@@ -38,7 +38,7 @@ pub fn Audit.observe(edit self, step: Step, entry: Entry) {
     // Only the script can show that an operator gave the order.
     if entry.decision is :discarded and step != :discard(side) { fail Breach.unrelated_copied }
     @observe_server(side, entry.decision)
-  } else if entry.decision is :ruled(ruling) and ruling.verdict is :backed {
+  } else if entry.decision is :ruled(ruling) and ruling.verdict is :backed(_) {
     @backed_in[Int(ruling.side)] = ruling.generation.number
   }
 }

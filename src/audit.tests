@@ -17,7 +17,7 @@ fn hearing(reports: [(Node, Decision)], step: Step = :release) -> Audit {
 }
 
 fn backing(side: Side) -> (Node, Decision) {
-  (:t, :ruled(Ruling { side, generation: g1, verdict: :backed }))
+  (:t, :ruled(Ruling { side, generation: g1, verdict: :backed(:ordinary) }))
 }
 
 fn acknowledging(id: Size) -> Audit {

@@ -121,7 +121,7 @@ fn describe(decision: Decision) -> Text {
 fn describe_ruling(ruling: Ruling) -> Text {
   (name, other) = (ruling.side.name, ruling.side.other().name)
   match ruling.verdict {
-    :backed => "backs {name} in generation {ruling.generation}"
+    :backed(_) => "backs {name} in generation {ruling.generation}"
     :outdated => "tells {name} that generation {ruling.generation} is outdated"
     :vote_taken => "won't back {name}: its vote in generation {ruling.generation} went to {other}"
     :unsure => "won't back {name} yet: it hasn't heard from {other} since it restarted"

@@ -15,7 +15,7 @@ import ./model/machine { Machine, Move, Phase }
 import ./model/mail { Mail, Note }
 import ./model/turn { Turn }
 import ./model/view { acknowledged_by, mail_in, newest_acknowledged, note_of, number_of }
-import ./tiebreaker { Request, Ruling, Status }
+import ./tiebreaker { Backing, Request, Ruling, Status }
 import ./volume { Block, Content, Count, Region, Side, Write }
 
 // A candidate has been told to become the primary, or has volunteered, and is waiting for

@@ -7,23 +7,22 @@ import json { Json }
 import ./history { Generation }
 import ./volume { Side }
 
-// What a server wants to hear. One that's working with its peer wants nothing, and one that's on
-// standby only wants the news that it's outdated. With failover on, it asks for a takeover instead,
-// and that request stands, without a refusal, until it can be backed.
+// What a server wants to hear. One that's working with its peer wants nothing. Without its peer, a
+// primary or a candidate wants backing, and a secondary is said to be on standby. That only wants
+// the news that it's outdated, unless failover has it ask for a takeover. Such a request stands,
+// without a refusal, until it can be backed.
 pub type Request = nothing | news | takeover | backing
 
 // A server reports this whenever it changes. It has no generation if its disk is blank or foreign.
 pub data Status { generation: Generation?, is_alone: Bool, request: Request }
 
-pub type Verdict = backed | outdated | vote_taken | unsure
+// Only a backing for a takeover lets a secondary take the lead by itself.
+pub type Backing = ordinary | takeover
+
+pub type Verdict = backed(Backing) | outdated | vote_taken | unsure
 
 // A verdict only applies while the server is still in `generation`.
-pub data Ruling {
-  side: Side,
-  generation: Generation,
-  verdict: Verdict,
-  is_takeover: Bool = false,  // It backs a secondary, which may then take the lead by itself.
-}
+pub data Ruling { side: Side, generation: Generation, verdict: Verdict }
 
 pub data Vote { number: Size, side: Side }
 
@@ -68,22 +67,23 @@ pub fn Tiebreaker.ruling(self, side: Side) -> Ruling? {
   }
 
   // A server is backed only if it has this generation's vote, or has gone alone already.
-  claim if result is some(ruling) and ruling.verdict is :backed {
+  claim if result is some(ruling) and ruling.verdict is :backed(_) {
     @vote == Vote { number: ruling.generation.number, side }
       or (@status(side) is some(status) and status.is_alone)
   }
 
   // A server that's known to be behind is never backed.
-  claim if result is some(ruling) and ruling.verdict is :backed {
+  claim if result is some(ruling) and ruling.verdict is :backed(_) {
     if @status(side.other())?.generation is some(other) { other.number <= ruling.generation.number }
   }
 
-  // No takeover is backed while the other server is connected, unless that one is on standby.
-  claim if result is some(ruling) {
-    ruling.is_takeover == (ruling.verdict is :backed and @status(side)?.request == :takeover)
+  // A backing is for a takeover just if that's what the server asked for.
+  claim if result is some(ruling) and ruling.verdict is :backed(backing) {
+    (backing is :takeover) == (@status(side)?.request == :takeover)
   }
 
-  claim if result is some(ruling) and ruling.is_takeover and @contact(side.other()) is not :lost {
+  // No takeover is backed while the other server is connected, unless that one is on standby.
+  claim if result?.verdict == :backed(:takeover) and @contact(side.other()) is not :lost {
     @status(side.other())?.request is some(:news | :takeover)
   }
 
@@ -98,9 +98,9 @@ pub fn Tiebreaker.ruling(self, side: Side) -> Ruling? {
     return none
   } else if status.request is :takeover {
     if not is_entitled or @blocks_takeover(side.other()) { return none }
-    return Ruling { side, generation, verdict: :backed, is_takeover: true }
+    :backed(:takeover)
   } else if is_entitled {
-    :backed
+    :backed(:ordinary)
   } else if @status(side.other()) is none {
     :unsure
   } else {
@@ -171,7 +171,7 @@ fn Tiebreaker.has_answered(self, status: Status, answer: Ruling) -> Bool {
   match (last.request, status.request) {
     (:news, :takeover) | (:takeover, :news) => @ruling(answer.side) == answer
     (:takeover, :backing) if @contact(answer.side) is :taking_over => {
-      answer.verdict is :backed and last.generation == status.generation
+      answer.verdict is :backed(_) and last.generation == status.generation
     }
     else => false
   }
@@ -180,12 +180,13 @@ fn Tiebreaker.has_answered(self, status: Status, answer: Ruling) -> Bool {
 // What it has to say to a server that has made no new report.
 fn Tiebreaker.change_for(self, side: Side, was: Tiebreaker) -> Ruling? {
   ruling = try @ruling(side)
-  is_repeat = was.ruling(side) == ruling or (ruling.is_takeover and @contact(side) is :taking_over)
+  is_repeat = was.ruling(side) == ruling
+    or (ruling.verdict is :backed(:takeover) and @contact(side) is :taking_over)
   if is_repeat { none } else { ruling }
 }
 
 fn Tiebreaker.announce(edit self, ruling: Ruling, edit rulings: List<Ruling>) {
-  if ruling.is_takeover { @contacts[Int(ruling.side)] = :taking_over }
+  if ruling.verdict is :backed(:takeover) { @contacts[Int(ruling.side)] = :taking_over }
   rulings.push(ruling)
 }
 

@@ -9,8 +9,16 @@ fn Tiebreaker.tell(
   verdicts(@hear(side, Status { generation, is_alone, request }))
 }
 
+table word_for(verdict: Verdict) -> Str {
+  :backed(:ordinary) => "backed"
+  :backed(:takeover) => "takes over"
+  :outdated          => "outdated"
+  :vote_taken        => "vote_taken"
+  :unsure            => "unsure"
+}
+
 fn verdicts(rulings: [Ruling]) -> Text {
-  rulings.map(ruling => "{ruling.side.name} {ruling.verdict.name}").join(", ")
+  rulings.map(ruling => "{ruling.side.name} {word_for(ruling.verdict)}").join(", ")
 }
 
 fn knowing_both() -> Tiebreaker {
@@ -66,9 +74,9 @@ test "a takeover waits silently until the other server is lost, or is on standby
   var tiebreaker = knowing_both()
   expect tiebreaker.tell(:b, 1, :takeover) == "" and tiebreaker.vote is none
   if each(true, false) {
-    expect verdicts(tiebreaker.lose(:a)) == "b backed"
+    expect verdicts(tiebreaker.lose(:a)) == "b takes over"
   } else {
-    expect tiebreaker.tell(:a, 1, each(Request.news, Request.takeover)) == "b backed"
+    expect tiebreaker.tell(:a, 1, each(Request.news, Request.takeover)) == "b takes over"
   }
 }
 
@@ -86,18 +94,18 @@ test "a server that has connected again blocks a takeover until it reports" {
   tiebreaker.meet(:a)
   is_alone = each(false, true)
   expect tiebreaker.tell(:b, if is_alone { 2 } else { 1 }, :takeover, is_alone) == ""
-  expect tiebreaker.tell(:a, 1, :news).ends_with("b backed")
+  expect tiebreaker.tell(:a, 1, :news).ends_with("b takes over")
 }
 
 test "after a restart a takeover waits silently until both servers have reported" {
   var tiebreaker = Tiebreaker.new()
   expect tiebreaker.tell(:b, 1, :takeover) == ""
-  expect tiebreaker.tell(:a, 1, :takeover) == "b backed"
+  expect tiebreaker.tell(:a, 1, :takeover) == "b takes over"
 }
 
 test "a takeover is backed once, though the other server comes and goes" {
   var tiebreaker = Tiebreaker.new()
-  expect tiebreaker.tell(:b, 2, :takeover, is_alone: true) == "b backed"
+  expect tiebreaker.tell(:b, 2, :takeover, is_alone: true) == "b takes over"
   tiebreaker.meet(:a)
   expect tiebreaker.lose(:a) == []
   expect tiebreaker.tell(:b, 2, :backing, is_alone: true) == ""

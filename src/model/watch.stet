@@ -106,7 +106,7 @@ pub spec fn Watch.world_before(
   input: Input,
 ) -> World {
   now = @world(cluster, log, side)
-  backing: [Int] = if input is :ruling(ruling) and ruling.verdict is :backed {
+  backing: [Int] = if input is :ruling(ruling) and ruling.verdict is :backed(_) {
     [ruling.generation.number]
   } else {
     []

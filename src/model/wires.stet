@@ -37,7 +37,7 @@ pub spec fn reports_in(packets: [Packet<Message>]) -> [Report] {
 pub spec fn backings_in(packets: [Packet<Message>]) -> [Int] {
   last = packets.last() else return []
   backings_in(packets[..packets.size - 1])
-    + if last is :message(:ruling(ruling)) and ruling.verdict is :backed {
+    + if last is :message(:ruling(ruling)) and ruling.verdict is :backed(_) {
       [ruling.generation.number]
     } else {
       []

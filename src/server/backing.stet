@@ -37,12 +37,12 @@ fn Server.lose_tiebreaker(edit self, edit out: Outbox) {
 fn Server.hear_ruling(edit self, ruling: Ruling, edit out: Outbox) {
   // A secondary only takes the lead on a backing for a takeover, and never while it's demoted.
   claim if old @role is :secondary and @role is not :secondary {
-    ruling.verdict is :backed and ruling.is_takeover and not old @is_demoted
+    ruling.verdict is :backed(:takeover) and not old @is_demoted
   }
 
   if not @is_without_peer() or @disk.generation() != ruling.generation { return }
   match ruling.verdict {
-    :backed => if @can_use(ruling) { @use_backing(edit out) }
+    :backed(backing) => if @can_use(backing) { @use_backing(edit out) }
     :outdated => {
       @end_candidacy(:outdated, edit out)
       @outdate(edit out)
@@ -56,8 +56,8 @@ fn Server.hear_ruling(edit self, ruling: Ruling, edit out: Outbox) {
 }
 
 // A takeover that's backed goes ahead even if failover is off by now, or its vote would be wasted.
-fn Server.can_use(self, backing: Ruling) -> Bool {
-  @role is not :secondary or (backing.is_takeover and @may_take_over())
+fn Server.can_use(self, backing: Backing) -> Bool {
+  @role is not :secondary or (backing is :takeover and @may_take_over())
 }
 
 // The new generation is on disk before any write that the peer won't have.

@@ -94,7 +94,7 @@ pub spec fn Input.note(self, block: Block) -> Note {
 pub spec fn Input.prompts(self, move: Move, machine: Machine, block: Block) -> Bool {
   machine.allows(move) and move.cause() == @note(block) and match move {
     :use_backing => self is :ruling(ruling)
-      and ruling.verdict is :backed
+      and ruling.verdict is :backed(_)
       and ruling.generation.number == machine.number
     :accept(write) => self == :write(write) and write.block == block
     :discard => self is :discard
@@ -126,7 +126,7 @@ spec fn Server.move_from(self, was: Server, input: Input, block: Block) -> Move 
     :ruling(ruling)
       if was.is_without_peer()
         and was.disk.generation() == ruling.generation => match ruling.verdict {
-          :backed => if was.can_use(ruling) { :use_backing } else { :idle }
+          :backed(backing) => if was.can_use(backing) { :use_backing } else { :idle }
           :outdated => :outdate
           :vote_taken => :step_down
           :unsure => :withdraw
