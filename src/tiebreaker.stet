@@ -26,38 +26,39 @@ pub data Ruling { side: Side, generation: Generation, verdict: Verdict }
 
 pub data Vote { number: Size, side: Side }
 
-// A server that's taking over is connected, and has been backed for that since its last report.
-pub type Contact = lost | connected | taking_over
-
-pub type Tiebreaker {
-  pub readonly a: Status? = none,
-  pub readonly b: Status? = none,
-  pub readonly vote: Vote? = none,
-  contacts: [Contact; 2] = [Contact.lost; 2],
+// What the tiebreaker knows of one server.
+type Record {
+  is_connected: Bool = false,
+  status: Status? = none,  // Its last report, which may be from an earlier connection.
+  // The generation in which a takeover has been backed, in answer to that report.
+  takeover_backed_in: Generation? = none,
 }
   // Only a server that's connected has a request.
-  claim if @contacts[0] is :lost { @a?.request is none | some(:nothing) }
-  claim if @contacts[1] is :lost { @b?.request is none | some(:nothing) }
+  claim if not @is_connected { @status?.request is none | some(:nothing) }
+
+pub Record is Json
+
+pub type Tiebreaker {
+  a: Record = Record {},
+  b: Record = Record {},
+  pub readonly vote: Vote? = none,
+}
 
 pub Tiebreaker is Json
 
 pub fn Tiebreaker.new() -> Tiebreaker { Tiebreaker {} }
 
-pub fn Tiebreaker.status(self, side: Side) -> Status? {
+fn Tiebreaker.record(self, side: Side) -> edit Record {
   if side is :a { @a } else { @b }
 }
 
-fn Tiebreaker.set_status(edit self, side: Side, status: Status) {
-  proved require @contact(side) is not :lost or status.request is :nothing
+pub fn Tiebreaker.status(self, side: Side) -> Status? { @record(side).status }
 
-  if side is :a { @a = status } else { @b = status }
-}
-
-pub fn Tiebreaker.contact(self, side: Side) -> Contact { @contacts[Int(side)] }
+pub fn Tiebreaker.is_connected(self, side: Side) -> Bool { @record(side).is_connected }
 
 // Whether this server is in reach and may be leading, so that its peer mustn't take over.
 fn Tiebreaker.blocks_takeover(self, side: Side) -> Bool {
-  @contact(side) is not :lost and @status(side)?.request is not some(:news | :takeover)
+  @is_connected(side) and @status(side)?.request is not some(:news | :takeover)
 }
 
 // What it has to say to this server now, if anything.
@@ -83,7 +84,7 @@ pub fn Tiebreaker.ruling(self, side: Side) -> Ruling? {
   }
 
   // No takeover is backed while the other server is connected, unless that one is on standby.
-  claim if result?.verdict == :backed(:takeover) and @contact(side.other()) is not :lost {
+  claim if result?.verdict == :backed(:takeover) and @is_connected(side.other()) {
     @status(side.other())?.request is some(:news | :takeover)
   }
 
@@ -122,21 +123,21 @@ pub fn Tiebreaker.hear(edit self, side: Side, status: Status) -> List<Ruling> {
   }
 
   // It only votes once it has heard from both servers.
-  claim if @vote != old @vote { @a is not none and @b is not none }
+  claim if @vote != old @vote { @status(:a) is not none and @status(:b) is not none }
 
   claim @vote == old @vote or @may_have_voted_since(old self)
 
   // No takeover gets the vote while the other server is connected, and may be leading.
   claim if @vote != old @vote and @vote is some(cast) and @status(cast.side)?.request != :backing {
     rival = cast.side.other()
-    @contact(rival) is :lost or @status(rival)?.request is some(:news | :takeover)
+    not @is_connected(rival) or @status(rival)?.request is some(:news | :takeover)
   }
 
   // It remembers the last report from each server.
   claim @status(side) == status and @status(side.other()) == (old self).status(side.other())
 
-  claim @contact(side) is not :lost
-  claim (@contact(side.other()) is :lost) == ((old self).contact(side.other()) is :lost)
+  claim @is_connected(side)
+  claim @is_connected(side.other()) == (old self).is_connected(side.other())
 
   // The first request gets the vote, if both are in one generation.
   claim if old @vote is none and status.request is :backing and not status.is_alone {
@@ -151,43 +152,47 @@ pub fn Tiebreaker.hear(edit self, side: Side, status: Status) -> List<Ruling> {
   claim every sent in result { @ruling(sent.side) == sent }
 
   was = copy self
-  @meet(side)
-  @set_status(side, status)
+  @record(side) = Record { is_connected: true, status }
   @offer_vote(side.other())
   @offer_vote(side)
+  @announce(was, side, status)
+}
 
+// The rulings to send, now that `sender` has made this report, or has been lost.
+fn Tiebreaker.announce(edit self, was: Tiebreaker, sender: Side, report: Status?) -> List<Ruling> {
   var rulings = List<Ruling>()
-  if @ruling(side) is some(answer) and not was.has_answered(status, answer) {
-    @announce(answer, edit rulings)
+  for side in [sender, sender.other()] {
+    ruling = @ruling(side) else continue
+    if was.is_repeat(ruling, if side == sender { report } else { none }) { continue }
+    if ruling.verdict is :backed(:takeover) { @record(side).takeover_backed_in = ruling.generation }
+    rulings.push(ruling)
   }
 
-  if @change_for(side.other(), was) is some(change) { @announce(change, edit rulings) }
   rulings
 }
 
-// A report that only begins or ends a request for a takeover doesn't get the same answer again.
-fn Tiebreaker.has_answered(self, status: Status, answer: Ruling) -> Bool {
-  last = @status(answer.side) else return false
-  match (last.request, status.request) {
-    (:news, :takeover) | (:takeover, :news) => @ruling(answer.side) == answer
-    (:takeover, :backing) if @contact(answer.side) is :taking_over => {
-      answer.verdict is :backed(_) and last.generation == status.generation
-    }
+// Whether the server has been sent this ruling already, and isn't waiting to hear it again.
+// `report` is the one that it has just made, if any, which this tiebreaker has yet to record.
+fn Tiebreaker.is_repeat(self, ruling: Ruling, report: Status?) -> Bool {
+  record = @record(ruling.side)
+  is_unchanged = @ruling(ruling.side) == ruling
+
+  // A takeover's backing drops out of `ruling` whenever the other server blocks it, but the one
+  // that was sent still counts. So that has to be remembered, while any other ruling can be worked
+  // out.
+  is_backed_already =
+    ruling.verdict is :backed(_) and record.takeover_backed_in == ruling.generation
+
+  match (record.status?.request, report?.request) {
+    // It has asked nothing new.
+    (_, none) => is_unchanged or is_backed_already
+    // It's still on standby, and has only begun or ended its request for a takeover.
+    (some(:news), some(:takeover)) | (some(:takeover), some(:news)) => is_unchanged
+    // It has gone on to lead or to be promoted, and a backing for its takeover serves for that too.
+    (some(:takeover), some(:backing)) => is_backed_already
+    // Any other report needs an answer, since a server may have ignored or forgotten the last one.
     else => false
   }
-}
-
-// What it has to say to a server that has made no new report.
-fn Tiebreaker.change_for(self, side: Side, was: Tiebreaker) -> Ruling? {
-  ruling = try @ruling(side)
-  is_repeat = was.ruling(side) == ruling
-    or (ruling.verdict is :backed(:takeover) and @contact(side) is :taking_over)
-  if is_repeat { none } else { ruling }
-}
-
-fn Tiebreaker.announce(edit self, ruling: Ruling, edit rulings: List<Ruling>) {
-  if ruling.verdict is :backed(:takeover) { @contacts[Int(ruling.side)] = :taking_over }
-  rulings.push(ruling)
 }
 
 // A new vote is for a later generation, and never goes to a server that's known to be behind.
@@ -208,7 +213,7 @@ fn Tiebreaker.offer_vote(edit self, side: Side) {
   @vote = Vote { number: generation.number, side }
 }
 
-pub fn Tiebreaker.meet(edit self, side: Side) { @contacts[Int(side)] = :connected }
+pub fn Tiebreaker.meet(edit self, side: Side) { @record(side).is_connected = true }
 
 // It remembers what the server last reported, but drops its request. Returns the ruling to send, if
 // that lets the other server take over.
@@ -221,15 +226,11 @@ pub fn Tiebreaker.lose(edit self, side: Side) -> List<Ruling> {
   }
 
   claim every sent in result { @ruling(sent.side) == sent }
-  claim @contact(side) is :lost
-  claim (@contact(side.other()) is :lost) == ((old self).contact(side.other()) is :lost)
+  claim not @is_connected(side)
+  claim @is_connected(side.other()) == (old self).is_connected(side.other())
 
   was = copy self
-  if @status(side) is some(status) { @set_status(side, Status { ..status, request: :nothing }) }
-  @contacts[Int(side)] = :lost
+  @record(side) = Record { status: @status(side).map(last => Status { ..last, request: :nothing }) }
   if @status(side.other())?.request == :takeover { @offer_vote(side.other()) }
-
-  var rulings = List<Ruling>()
-  if @change_for(side.other(), was) is some(change) { @announce(change, edit rulings) }
-  rulings
+  @announce(was, side, none)
 }

@@ -117,3 +117,22 @@ test "a server that would take over is told once that it's outdated" {
   expect tiebreaker.tell(:a, 2, :backing, is_alone: true) == "a backed, b outdated"
   expect tiebreaker.tell(:b, 1, :news) == "" and tiebreaker.tell(:b, 1, :takeover) == ""
 }
+
+test "a server that's promoted after it was told that it's outdated is told again" {
+  var tiebreaker = knowing_both()
+  tiebreaker.tell(:a, 1, :news)
+  expect tiebreaker.tell(:b, 1, :takeover) == "b takes over"
+  expect tiebreaker.tell(:a, 3, :nothing) == "b outdated"
+  expect tiebreaker.tell(:b, 1, :backing) == "b outdated"
+}
+
+test "a takeover is backed once, even if another ruling comes between" {
+  var tiebreaker = knowing_both()
+  tiebreaker.tell(:a, 1, :news)
+  expect tiebreaker.tell(:b, 1, :takeover) == "b takes over"
+  expect tiebreaker.tell(:a, 3, :nothing) == "b outdated"
+
+  swapped = Status { generation: none, is_alone: false, request: :news }
+  expect tiebreaker.hear(:a, swapped) == []
+  expect tiebreaker.tell(:a, 4, :nothing) == "b outdated"
+}
