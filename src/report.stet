@@ -3,7 +3,7 @@ import unicode
 import ./cluster { Cluster }
 import ./decisions { list_blocks }
 import ./network { node_of, routes }
-import ./server { Link, Server }
+import ./server { Link, Role, Server }
 import ./volume { Side }
 
 const blocks_per_row = 16
@@ -27,7 +27,7 @@ pub fn picture(cluster: Cluster, unfinished: Size = 0) -> Text {
 }
 
 fn running(server: Server) -> Text {
-  var state = "{server.role.name}, {link_text(server.link)}"
+  var state = "{role_text(server.role)}, {link_text(server.link)}"
   if server.is_backed { state.add(", backed") }
   pending = server.in_flight.writes.size + server.waiting.size
   if pending > 0 {
@@ -41,6 +41,12 @@ fn tiebreaker_state(cluster: Cluster) -> Text {
   if not cluster.network.is_running(:t) { return "down" }
   vote = cluster.tiebreaker.vote else return "no vote given"
   "last voted for {vote.side.name}, in generation number {vote.number}"
+}
+
+table role_text(role: Role) -> Str {
+  :secondary               => "secondary"
+  :volunteer or :candidate => "candidate"
+  :primary                 => "primary"
 }
 
 table link_text(link: Link) -> Str {

@@ -50,6 +50,11 @@ test "it shows a foreign disk, and a copy that's stopped" {
     """
 }
 
+test "a server that has asked for the lead is a candidate, whether or not it was promoted" {
+  asking = after("hold; {each("promote a", "failover on")}").cluster
+  expect picture(asking).starts_with("a: candidate, in sync;")
+}
+
 test "it shows which way a copy goes" {
   copying = after("crash b; swap b; restart b; hold; discard b; deliver b a; deliver a b").cluster
   expect picture(copying).lines()[..2] == [

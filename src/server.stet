@@ -11,16 +11,16 @@ import ./disk { Disk }
 import ./flight { Flight }
 import ./history { Generation, History, Obstacle, Summary }
 import ./messages { PeerMessage, Stance }
-import ./model/machine { Machine, Move, Phase }
+import ./model/machine { Machine, Move, Phase, Post }
 import ./model/mail { Mail, Note }
 import ./model/turn { Turn }
 import ./model/view { acknowledged_by, mail_in, newest_acknowledged, note_of, number_of }
 import ./tiebreaker { Backing, Request, Ruling, Status }
 import ./volume { Block, Content, Count, Region, Side, Write }
 
-// A candidate has been told to become the primary, or has volunteered, and is waiting for
-// permission.
-pub type Role = secondary | candidate | primary
+// A candidate has been told to become the primary, and is waiting for permission. A volunteer has
+// asked its peer for that by itself, so no operator is waiting for the answer.
+pub type Role = secondary | volunteer | candidate | primary
 
 // How a server stands with its peer.
 pub type Link =
@@ -51,8 +51,6 @@ pub type Server {
   pub readonly waiting: Deque<Write> = Deque(),
   // An operator made it step down, so it takes no lead by itself.
   pub readonly is_demoted: Bool = false,
-  // It's a candidate that no operator has promoted.
-  is_volunteer: Bool = false,
   // What its peer takes its stance to be, and what it takes its peer's to be, since they last met.
   known_stance: Stance = :willing,
   peer_stance: Stance = :willing,
@@ -67,9 +65,7 @@ pub type Server {
   claim if @is_backed { @role is :primary and @disk.is_alone }
 
   // A volunteer is waiting for its peer's consent, and hasn't been demoted.
-  claim if @is_volunteer {
-    @role is :candidate and @link is :in_sync and not @is_demoted
-  }
+  claim if @role is :volunteer { @link is :in_sync and not @is_demoted }
 
   // A foreign disk is never backed.
   claim if @is_backed { not @disk.is_foreign() }

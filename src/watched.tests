@@ -103,7 +103,7 @@ fn Watched.repair(edit self) {
 pub fn Watched.expect_recovery(edit self) {
   @repair()
   for server in [@cluster.a, @cluster.b] {
-    expect server.link == :in_sync and server.role != :candidate
+    expect server.link == :in_sync and server.role is :secondary | :primary
     expect server.disk.marks.is_empty() and not server.disk.is_outdated
     expect server.in_flight.is_empty() and server.waiting.is_empty()
   }

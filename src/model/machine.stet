@@ -1,9 +1,9 @@
 // A server as far as it matters to one block, and the moves that it may make. It may do more than a
 // real server does, such as stop any copy. server/modeled.stet says which move each input causes.
-import ../server { Role }
 import ../volume { Content, Write }
 import ./mail { Mail, Note }
 
+pub type Post = secondary | candidate | primary
 pub type Phase = apart | comparing | stopped | source | copying | target | in_sync
 
 pub spec data Machine {
@@ -13,7 +13,7 @@ pub spec data Machine {
   is_outdated: Bool,
   content: Content,
   is_marked: Bool,  // After a crash, a block that's in the journal counts as marked.
-  role: Role = :secondary,
+  role: Post = :secondary,
   phase: Phase = :apart,
   is_backed: Bool = false,
   in_flight: List<Write> = [],

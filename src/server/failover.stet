@@ -26,15 +26,15 @@ fn Server.fill_vacancy(edit self, edit out: Outbox) {
     own_move_is_safe(self, move, (old self).turn(old out, block), out, block, true)
   }
 
-  // A candidate keeps quiet. Its stance would arrive after the consent, and hide that it leads.
+  // A server that has asked for the lead keeps quiet. Its stance would arrive after the consent,
+  // and hide that it leads.
   if not @has_failover or @link is not :in_sync or @role is not :secondary { return }
   stance: Stance = if @is_demoted { :declining } else { :willing }
   if stance != @known_stance { out.tell_peer(:stance(stance)) }
   @known_stance = stance
 
   if not @wants_lead() or not is_next_in_line(@side, @peer_stance) { return }
-  @role = :candidate
-  @is_volunteer = true
+  @role = :volunteer
   out.tell_peer(:may_i_lead)
 }
 

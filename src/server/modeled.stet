@@ -1,6 +1,15 @@
 // How the model in src/model sees a server, and what it means for a server to follow it.
 part of server
 
+// It doesn't matter to the model who had a server ask for the lead.
+spec fn post_of(role: Role) -> Post {
+  match role {
+    :secondary => :secondary
+    :volunteer | :candidate => :candidate
+    :primary => :primary
+  }
+}
+
 spec fn phase_of(link: Link) -> Phase {
   match link {
     :apart => :apart
@@ -29,7 +38,7 @@ pub spec fn Server.machine(self, block: Block) -> Machine {
   Machine {
     ..at_rest(@disk, block),
     is_marked: @disk.marks.has(block),
-    role: @role,
+    role: post_of(@role),
     phase: phase_of(@link),
     is_backed: @is_backed,
     in_flight: @in_flight.to_block(block),

@@ -6,7 +6,7 @@ fn Server.promotion_refusal(self) -> Refusal? {
   if @disk.is_outdated { return :outdated }
   if @disk.is_foreign() { return :foreign }
   if @role is :primary { return :primary_already }
-  if @role is :candidate { return :asked_already }
+  if @role is :volunteer | :candidate { return :asked_already }
   match @link {
     :comparing => :comparing
     :apart | :stopped(_) => if @has_tiebreaker { none } else { :no_quorum }
@@ -17,8 +17,8 @@ fn Server.promotion_refusal(self) -> Refusal? {
 
 // A candidate asks its peer if it can. Otherwise its next report asks the tiebreaker.
 fn Server.promote(edit self, edit out: Outbox) {
-  if @is_volunteer {  // It has asked already, and the answer will now be the operator's.
-    @is_volunteer = false
+  if @role is :volunteer {  // It has asked already, and the answer will now be the operator's.
+    @role = :candidate
     return
   }
 
@@ -37,18 +37,15 @@ fn Server.answer_candidate(edit self, edit out: Outbox) {
 fn Server.take_lead(edit self, edit out: Outbox) {
   proved require not @disk.is_outdated and @link is not :target
 
-  out.decide(if @role is :secondary or @is_volunteer { :took_over } else { :promoted })
+  out.decide(if @role is :secondary | :volunteer { :took_over } else { :promoted })
   @role = :primary
   @is_demoted = false
-  @is_volunteer = false
   @known_stance = :leading
 }
 
 fn Server.end_candidacy(edit self, refusal: Refusal, edit out: Outbox) {
-  if @role is not :candidate { return }
-  if not @is_volunteer { out.decide(:refused(:promotion, refusal)) }
-  @role = :secondary
-  @is_volunteer = false
+  if @role is :candidate { out.decide(:refused(:promotion, refusal)) }
+  if @role is :volunteer | :candidate { @role = :secondary }
 }
 
 fn Server.demotion_refusal(self) -> Refusal? {
@@ -66,7 +63,7 @@ fn Server.demote(edit self, edit out: Outbox) {
 
 // With no write in flight, the marks cover every difference, and the journal can go.
 fn Server.step_down(edit self, edit out: Outbox) {
-  proved require @in_flight.is_empty() and not @is_volunteer
+  proved require @in_flight.is_empty() and @role is not :volunteer
 
   if @role is :primary { out.decide(:stepped_down) }
   @abandon_writes(edit out)
