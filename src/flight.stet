@@ -26,7 +26,7 @@ pub spec fn Flight.to_block(self, block: Block) -> [Write] {
 pub fn Flight.touches(self, region: Region) -> Bool {
   claim result == @writes.any(each => each.region == region)
 
-  @counts.get(region) is some(count) and count > 0
+  @counts.has(region)
 }
 
 // The regions that it touches.

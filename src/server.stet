@@ -2,7 +2,7 @@
 // own disk, and leaves its messages and decisions in an outbox. No rule depends on a clock.
 //
 // The power can fail after any disk update, which ends the call with a PowerCut.
-part server/backing, server/failover, server/resync, server/roles, server/writes
+part server/backing, server/failover, server/journal, server/resync, server/roles, server/writes
 part server/modeled, server/promises
 
 import json { Json }

@@ -1,6 +1,7 @@
-// What a server promises of its reaction to any input, even if the power fails partway through.
+// What a server promises of each thing that it does, even if the power fails partway through.
 part of server
 
+// What holds of its reaction to any input.
 spec fn Server.keeps_its_word(self, out: Outbox, was: Server, input: Input) -> Bool {
   @merges_marks(was, input)
     and @keeps_marks(was, input)
@@ -69,6 +70,22 @@ spec fn Server.has_only_flushed(self, out: Outbox, was: Server) -> Bool {
     and @disk.differs_only_in_journal(was.disk)
     and every region: Region {
       @disk.journal.has(region) == was.in_flight.writes.any(each => each.region == region)
+    }
+}
+
+// Starting writes undoes nothing that the reaction to an input promised. Blocks only change if a
+// write was waiting and could be made. Marks are only added, and none while it has its peer. Writes
+// in flight stay so. It sends nothing but writes, and acknowledges none as mirrored.
+spec fn Server.has_only_started_writes(self, out: Outbox, before: Server, earlier: Outbox) -> Bool {
+  can_write = before.waiting.size > 0 and (before.is_backed or before.link.can_mirror())
+  (can_write or @disk.blocks == before.disk.blocks)
+    and @waiting.size <= before.waiting.size
+    and (every block in before.disk.marks { @disk.marks.has(block) })
+    and (not before.link.can_mirror() or identical(@disk.marks, before.disk.marks))
+    and before.in_flight.writes.items().is_prefix_of(@in_flight.writes.items())
+    and (every message in out.to_peer { message is :write(_) or earlier.to_peer.has(message) })
+    and every decision in out.decisions {
+      decision is not :acknowledged(_, false) or earlier.decisions.has(decision)
     }
 }
 

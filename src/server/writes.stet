@@ -1,4 +1,4 @@
-// How the primary gets a client's writes onto both disks.
+// How the primary gets a client's writes onto both disks, and takes them back if it can't.
 //
 // A write that isn't on both disks is always covered on the primary's: by its region in the journal
 // while it's in flight, and by a mark once the peer is lost.
@@ -59,19 +59,6 @@ fn Server.start_write(edit self, write: Write, edit out: Outbox) -> Delay? {
   none
 }
 
-spec fn Server.has_only_started_writes(self, out: Outbox, before: Server, earlier: Outbox) -> Bool {
-  can_write = before.waiting.size > 0 and (before.is_backed or before.link.can_mirror())
-  (can_write or @disk.blocks == before.disk.blocks)
-    and @waiting.size <= before.waiting.size
-    and (every block in before.disk.marks { @disk.marks.has(block) })
-    and (not before.link.can_mirror() or identical(@disk.marks, before.disk.marks))
-    and before.in_flight.writes.items().is_prefix_of(@in_flight.writes.items())
-    and (every message in out.to_peer { message is :write(_) or earlier.to_peer.has(message) })
-    and every decision in out.decisions {
-      decision is not :acknowledged(_, false) or earlier.decisions.has(decision)
-    }
-}
-
 fn Server.write_alone(edit self, write: Write, edit out: Outbox) {
   proved require @is_backed
   claim if succeeds {
@@ -107,40 +94,6 @@ fn Server.mirror(edit self, write: Write, edit out: Outbox) -> Bool {
   @in_flight.add(write, region)
   out.tell_peer(:write(write))
   true
-}
-
-// While a write waits, this is asked after every input, so it mustn't search the journal. That has
-// every busy region, so counting those tells whether it has an idle one.
-fn Server.has_room_for(self, region: Region) -> Bool {
-  claim result
-      == (@disk.journal.has(region)
-        or not @disk.is_journal_full()
-        or @idle_region() is not none) by {
-    pigeonhole(@in_flight.regions(), each => each, @disk.journal)
-    if @idle_region() is none {
-      pigeonhole(@disk.journal, each => each, @in_flight.regions())
-    }
-  }
-
-  not @disk.is_journal_full()
-    or @in_flight.region_count() < @disk.journal.size
-    or @in_flight.touches(region)
-}
-
-// The oldest active region that has no write in flight.
-fn Server.idle_region(self) -> Region? {
-  @disk.journal.first_where(region => not @in_flight.touches(region))
-}
-
-// A region with a write in flight stays, or a crash could leave a difference that nothing covers.
-fn Server.flush(edit self, edit out: Outbox) {
-  proved require out.is_empty()
-  claim @has_only_flushed(out, old self)
-
-  idle = @disk.journal.filter(region => not @in_flight.touches(region))
-  if idle.is_empty() { return out.decide(:ignored(:no_idle_region)) }
-  out.decide(:flushed(@disk.geometry.blocks_in_all(idle)))
-  @disk.retire(Set.of(idle))
 }
 
 fn Server.store_write(edit self, write: Write, edit out: Outbox) {
@@ -200,23 +153,4 @@ fn Server.abandon_writes(edit self, edit out: Outbox) {
 
   while @in_flight.take_oldest() is some(write) { out.decide(:abandoned(write)) }
   while @waiting.pop_front() is some(write) { out.decide(:abandoned(write)) }
-}
-
-// After a crash, any block in an active region may hold a write that the peer never got.
-fn Server.recover(edit self, edit out: Outbox) {
-  require @in_flight.is_empty()
-
-  // Whatever was covered stays covered, even if the power fails again.
-  claim every block: Block {
-    if block < @disk.geometry.blocks and (old @disk).is_covered(block) { @disk.is_covered(block) }
-  }
-
-  // It marks no block whose region isn't in the journal.
-  claim every block in @disk.marks { (old @disk).is_covered(block) }
-
-  blocks = @disk.journaled_blocks()
-  if blocks.is_empty() { return }
-  out.decide(:marked_journal(blocks))
-  @disk.mark(blocks)
-  @disk.clear_journal()
 }
