@@ -102,7 +102,6 @@ fn Cluster.begin(edit self, step: Step, edit log: List<Entry>) {
     if step is :crash(node) { watch.any_machine_may_crash(old self, old log, node) }
     if step is :promote(side) { watch.orders_are_expected(old self, old log, side, :promote) }
     if step is :demote(side) { watch.orders_are_expected(old self, old log, side, :demote) }
-    if step is :flush(side) { watch.orders_are_expected(old self, old log, side, :flush) }
     if step is :discard(side) { watch.orders_are_expected(old self, old log, side, :discard) }
     if step is :crash_after(_, _) | :hold | :release {
       watch.settings_are_ignored(self, old self, log)
@@ -112,7 +111,7 @@ fn Cluster.begin(edit self, step: Step, edit log: List<Entry>) {
   match step {
     :promote(side) => @order(side, :promote, edit log)
     :demote(side) => @order(side, :demote, edit log)
-    :flush(side) => @order(side, :flush, edit log)
+    :flush(side) => @flush(side, edit log)
     :failover(is_on) => for side in Side.all { @set_failover(side, is_on, edit log) }
     :write(side, block, value) => @write(side, block, value, edit log)
     :crash(node) => if @check_running(node, edit log) { @crash(node, :crashed, edit log) }
@@ -168,6 +167,19 @@ fn Cluster.write(edit self, side: Side, block: Block, value: Text, edit log: Lis
   write = Write { id: @writes_made, block, value }
   proof watch.write_is_expected(self, old self, log, side, write)
   @order(side, :write(write), edit log)
+}
+
+fn Cluster.flush(edit self, side: Side, edit log: List<Entry>) {
+  claim stays_sound(self, log, old self, old log, none)
+
+  node = node_of(side)
+  if not @check_running(node, edit log) { return }
+  var out = Outbox {}, has_power = true
+  @server(side).flush(edit out) catch PowerCut(_) { has_power = false }
+  record(node, out.decisions, edit log)
+  proof watch.flush_is_sound(self, log, old self, old log, side)
+  proof watch.any_machine_may_crash(self, log, node)
+  if not has_power { @crash(node, :lost_power, edit log) }
 }
 
 fn Cluster.set_failover(edit self, side: Side, is_on: Bool, edit log: List<Entry>) {

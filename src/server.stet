@@ -91,7 +91,6 @@ pub type Input =
   | ruling(Ruling)
   | promote
   | demote
-  | flush
   | discard
   | failover_set
   | write(Write)
@@ -174,13 +173,10 @@ pub fn Server.handle(edit self, input: Input, edit out: Outbox) {
       and (@disk.history == old @disk.history or input is :discard)
   }
 
-  claim if input is :flush { @has_only_flushed(out, old self) }
-
   // Only a write brings a region into the journal, so one that was flushed stays out until then.
   claim @has_only_journaled_writes(old self, succeeds)
 
   @react(input, edit out)
-  if input is :flush { return }  // It sends nothing, and gives no waiting write a way forward.
   @finish_if_copied(edit out)
   @fill_vacancy(edit out)
   @report(edit out)
@@ -196,7 +192,6 @@ fn Server.react(edit self, input: Input, edit out: Outbox) {
 
   claim @keeps_its_word(out, old self, input)
   claim every region in @disk.journal { (old @disk).journal.has(region) }
-  claim if input is :flush { @has_only_flushed(out, old self) }
 
   // If the power fails, `handle` goes no further, so this ends its proof.
   claim every block in 0..@disk.geometry.blocks {
@@ -218,7 +213,6 @@ fn Server.react(edit self, input: Input, edit out: Outbox) {
     :ruling(ruling) => @hear_ruling(ruling, edit out)
     :promote => @promote(edit out)
     :demote => @demote(edit out)
-    :flush => @flush(edit out)
     :discard => @discard(edit out)
     :failover_set => {}
     :write(write) => @accept_write(write, edit out)

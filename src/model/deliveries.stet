@@ -150,7 +150,7 @@ pub proof fn ruling_is_sound(
 }
 
 pub proof fn orders_are_expected(cluster: Cluster, log: [Entry], side: Side, input: Input) {
-  require input is :promote | :demote | :flush | :discard | :failover_set
+  require input is :promote | :demote | :discard | :failover_set
   claim every watch: Watch {
     if watch.finds_sound(cluster, log) and (input is not :discard or watch.spared != side) {
       watch.finds_ready(cluster, log, side, input)

@@ -208,3 +208,24 @@ proof fn posting_is_felt(
     packets_join(was.packets(from_tiebreaker(side).reversed()), [:message(:status(status))], block)
   }
 }
+
+// The model doesn't see the journal of a server that's running, but only its writes in flight.
+pub proof fn flush_is_sound(
+  now: Cluster,
+  log: [Entry],
+  was: Cluster,
+  earlier: [Entry],
+  side: Side,
+) {
+  spec server = now.server(side)
+
+  require was.network.is_running(node_of(side)), acknowledges_nothing(log, earlier)
+  require server.disk.differs_only_in_journal(was.server(side).disk)
+  require every block: Block { server.machine(block) == was.server(side).machine(block) }
+  require identical(now.server(side.other()), was.server(side.other()))
+  require identical(now.network, was.network),
+    now.tiebreaker == was.tiebreaker,
+    now.writes_made == was.writes_made
+
+  claim stays_sound(now, log, was, earlier, none)
+}

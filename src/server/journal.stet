@@ -26,7 +26,10 @@ fn Server.idle_region(self) -> Region? {
 }
 
 // A region with a write in flight stays, or a crash could leave a difference that nothing covers.
-fn Server.flush(edit self, edit out: Outbox) {
+//
+// This isn't an Input, since it leaves the server nothing more to do. It has nothing to tell
+// anyone, and a waiting write could have had the place of any region that it drops.
+pub fn Server.flush(edit self, edit out: Outbox) {
   proved require out.is_empty()
   claim @has_only_flushed(out, old self)
 

@@ -61,11 +61,12 @@ spec fn Server.spares_a_foreign_disk(self, was: Server, input: Input) -> Bool {
   }
 }
 
-// A flush leaves just the regions that have a write in flight. It sends nothing, and changes
-// nothing else but the count of updates before a power cut.
+// A flush leaves just the regions that have a write in flight. It sends and acknowledges nothing,
+// and changes nothing else but the count of updates before a power cut.
 spec fn Server.has_only_flushed(self, out: Outbox, was: Server) -> Bool {
   out.to_peer.size == 0
     and out.to_tiebreaker is none
+    and (every block: Block { newest_acknowledged(out.decisions, block) == 0 })
     and identical(self, Server { ..was, disk: @disk })
     and @disk.differs_only_in_journal(was.disk)
     and every region: Region {
