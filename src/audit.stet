@@ -92,7 +92,7 @@ pub fn Audit.inspect(self, cluster: Cluster) {
   }
 
   if is_at_rest and not differences.is_empty() { fail Breach.disks_differ }
-  if not are_remembered(differences, a, b) { fail Breach.hidden_difference }
+  if not are_covered(differences, a, b) { fail Breach.hidden_difference }
 }
 
 // Whether it still has the data and the history that it had when it was swapped in.
@@ -117,8 +117,9 @@ fn Audit.check_writes(self, disk: Disk) {
   }
 }
 
-// Every block may differ, so it reads each journal once, and not once for each block.
-fn are_remembered(blocks: [Block], a: Disk, b: Disk) -> Bool {
+// Whether a mark or a journal covers each of these blocks. Every block may differ, so it reads each
+// journal once, and not once for each block.
+fn are_covered(blocks: [Block], a: Disk, b: Disk) -> Bool {
   require a.geometry == b.geometry
   claim result == every block in blocks { a.is_covered(block) or b.is_covered(block) }
 
@@ -135,6 +136,7 @@ fn are_remembered(blocks: [Block], a: Disk, b: Disk) -> Bool {
     }
 
     if not a.marks.has(block) and not b.marks.has(block) {
+      // The servers use `region_of`, so a slip there would fool an audit that used it too.
       unmarked.add(block / a.geometry.region_size)
     }
   }

@@ -68,6 +68,10 @@ pub fn Cluster.server(self, side: Side) -> edit Server {
   if side is :a { @a } else { @b }
 }
 
+// Either server will do, since the two always have the same setting. A step gives it to both,
+// whether they're running or not, and it survives a crash and a swap.
+pub fn Cluster.has_failover(self) -> Bool { @a.has_failover }
+
 // Takes the step, lets the network settle unless it's held, and returns what was decided.
 pub fn Cluster.play(edit self, step: Step) -> List<Entry> {
   claim stays_sound_with(self, result, old self, [], step.discarded(), step.accepted_by(old self))
@@ -129,7 +133,7 @@ fn Cluster.begin(edit self, step: Step, edit log: List<Entry>) {
 }
 
 fn Cluster.settle(edit self, edit log: List<Entry>) {
-  claim stays_sound(self, log, old self, old log, none)
+  claim stays_sound(self, log, old self, old log)
 
   while not @is_held and not @network.is_quiet() {
     for route in routes { _ = @deliver(route, edit log) }
@@ -139,7 +143,7 @@ fn Cluster.settle(edit self, edit log: List<Entry>) {
 fn remark(node: Node, take decision: Decision, edit log: List<Entry>) {
   proved require decision is not :acknowledged(_, _)
   claim acknowledges_nothing(log, old log)
-  claim every cluster: Cluster { stays_sound(cluster, log, cluster, old log, none) }
+  claim every cluster: Cluster { stays_sound(cluster, log, cluster, old log) }
 
   log.push(Entry { node, decision })
 }
@@ -170,7 +174,7 @@ fn Cluster.write(edit self, side: Side, block: Block, value: Text, edit log: Lis
 }
 
 fn Cluster.flush(edit self, side: Side, edit log: List<Entry>) {
-  claim stays_sound(self, log, old self, old log, none)
+  claim stays_sound(self, log, old self, old log)
 
   node = node_of(side)
   if not @check_running(node, edit log) { return }
@@ -183,7 +187,7 @@ fn Cluster.flush(edit self, side: Side, edit log: List<Entry>) {
 }
 
 fn Cluster.set_failover(edit self, side: Side, is_on: Bool, edit log: List<Entry>) {
-  claim stays_sound(self, log, old self, old log, none)
+  claim stays_sound(self, log, old self, old log)
 
   @server(side).set_failover(is_on)
   proof watch.settings_are_ignored(self, old self, log)
@@ -222,7 +226,7 @@ fn Cluster.crash(edit self, node: Node, take decision: Decision, edit log: List<
 }
 
 fn Cluster.restart(edit self, node: Node, edit log: List<Entry>) {
-  claim stays_sound(self, log, old self, old log, none)
+  claim stays_sound(self, log, old self, old log)
 
   if @network.is_running(node) { return ignore(node, :running, edit log) }
   log.push(Entry { node, decision: :restarted })
@@ -241,7 +245,7 @@ pub fn Cluster.is_current(self, side: Side) -> Bool {
 
 // No rules could survive the loss of the only current disk, so that failure isn't simulated.
 fn Cluster.swap(edit self, side: Side, edit log: List<Entry>) {
-  claim stays_sound(self, log, old self, old log, none)
+  claim stays_sound(self, log, old self, old log)
 
   node = node_of(side)
   if @network.is_running(node) { return ignore(node, :not_down, edit log) }
@@ -254,7 +258,7 @@ fn Cluster.swap(edit self, side: Side, edit log: List<Entry>) {
 }
 
 fn Cluster.cut(edit self, route: Route, edit log: List<Entry>) {
-  claim stays_sound(self, log, old self, old log, none)
+  claim stays_sound(self, log, old self, old log)
 
   if @network.is_cut(route) { return ignore(route.from, :cut_already, edit log) }
   @network.cut(route)
@@ -262,7 +266,7 @@ fn Cluster.cut(edit self, route: Route, edit log: List<Entry>) {
 }
 
 fn Cluster.heal(edit self, route: Route, edit log: List<Entry>) {
-  claim stays_sound(self, log, old self, old log, none)
+  claim stays_sound(self, log, old self, old log)
 
   if not @network.is_cut(route) { return ignore(route.from, :not_cut, edit log) }
   @network.heal(route)
@@ -270,7 +274,7 @@ fn Cluster.heal(edit self, route: Route, edit log: List<Entry>) {
 }
 
 fn Cluster.time_out(edit self, route: Route, edit log: List<Entry>) {
-  claim stays_sound(self, log, old self, old log, none)
+  claim stays_sound(self, log, old self, old log)
 
   if not @check_running(route.from, edit log) { return }
   if not @network.can_time_out(route) { return ignore(route.from, :no_connection, edit log) }
@@ -279,7 +283,7 @@ fn Cluster.time_out(edit self, route: Route, edit log: List<Entry>) {
 }
 
 fn Cluster.deliver_some(edit self, route: Route, packets: Count, edit log: List<Entry>) {
-  claim stays_sound(self, log, old self, old log, none)
+  claim stays_sound(self, log, old self, old log)
 
   if @network.waiting(route) == 0 { return ignore(route.to, :no_packet, edit log) }
   for received in 0..packets {
@@ -289,7 +293,7 @@ fn Cluster.deliver_some(edit self, route: Route, packets: Count, edit log: List<
 
 // Returns false if there was nothing to deliver.
 fn Cluster.deliver(edit self, route: Route, edit log: List<Entry>) -> Bool {
-  claim stays_sound(self, log, old self, old log, none)
+  claim stays_sound(self, log, old self, old log)
 
   packet = @network.receive(route) else return false
   match (route.from.side, route.to.side) {
@@ -343,7 +347,7 @@ fn Cluster.run_tiebreaker(edit self, sender: Side, packet: Packet<Message>, edit
 
 fn Cluster.send_ruling(edit self, ruling: Ruling, edit log: List<Entry>) {
   proved require @tiebreaker.ruling(ruling.side) == ruling
-  claim stays_sound(self, log, old self, old log, none) by {
+  claim stays_sound(self, log, old self, old log) by {
     watch.ruling_is_sound(self, log, old self, old log, ruling)
   }
 

@@ -25,7 +25,7 @@ pub type Decision =
   | promoted
   | took_over
   | stepped_down
-  | refused(Order, Refusal)
+  | refused(Refusable, Refusal)
   | rejected(Write)
   | delayed(Write, Delay)
   | acknowledged(Write, is_alone: Bool)
@@ -41,8 +41,8 @@ pub table Delay | text: Str {
   journal_full  | "every region in its journal has a write in flight"
 }
 
-// What an operator can ask of a server.
-pub type Order = promotion | demotion | discarding
+// The operator's orders that a server may refuse. It never refuses a flush.
+pub type Refusable = promotion | demotion | discarding
 
 pub table Refusal    | text: Str {
   outdated           | "its disk is outdated"

@@ -18,7 +18,7 @@ pub fn picture(cluster: Cluster, unfinished: Size = 0) -> Text {
   }
 
   text.add("t: {tiebreaker_state(cluster)}\n" + network_lines(cluster))
-  if cluster.a.has_failover { text.add("failover: on\n") }
+  if cluster.has_failover() { text.add("failover: on\n") }
   if unfinished > 0 {
     text.add("client: {unfinished.with_noun("write", "writes")} waiting\n")
   }

@@ -14,6 +14,8 @@ pub data Watched {
   cluster: Cluster,
   audit: Audit,
   client: Client = Client.new(),
+  // What the script last set, which both servers must have too.
+  has_failover: Bool = false,
   // Which servers the script has demoted since failover was last turned on, and not yet freed.
   demoted: [Bool; 2] = [false; 2],
   // The place in the client's order of the last of its writes that was acknowledged, for each
@@ -27,8 +29,9 @@ pub fn Watched.new(geometry: Geometry) -> Watched {
   Watched { cluster: Cluster.new(geometry), audit: Audit.new() }
 }
 
-// Plays the command as a session would, and returns what was decided. The text of a client's write
-// is replaced by its place in the client's order, so other writes mustn't be numbers.
+// Plays the command as a session would, and returns what was decided, which for `show` is nothing.
+// The text of a client's write is replaced by its place in the client's order, so other writes
+// mustn't be numbers.
 pub fn Watched.run(edit self, command: Command) -> ignorable List<Entry> {
   var log = List<Entry>()
   if command is :step(step) { log = @watch(step) }
@@ -52,12 +55,14 @@ pub fn Watched.play_random(edit self, style: Style, edit rng: Rng) -> ignorable 
 }
 
 fn Watched.watch(edit self, step: Step) -> List<Entry> {
+  if step is :failover(is_on) { @has_failover = is_on }
   if step == :failover(true) { @demoted = [false; 2] }
   log = @cluster.play(step)
   for entry in log { @observe(step, entry) }
   @audit.inspect(@cluster)
   @expect_client_order()
-  if @cluster.a.has_failover and @cluster.network.is_quiet() { @expect_nobody_waiting() }
+  expect Side.all.all(side => @cluster.server(side).has_failover == @has_failover)
+  if @has_failover and @cluster.network.is_quiet() { @expect_nobody_waiting() }
   log
 }
 
@@ -111,7 +116,7 @@ pub fn Watched.expect_recovery(edit self) {
   expect @cluster.a.disk.blocks == @cluster.b.disk.blocks
   expect @cluster.a.role == :secondary or @cluster.b.role == :secondary
 
-  if @cluster.a.has_failover and @demoted.has(false) { expect @client.unfinished.is_empty() }
+  if @has_failover and @demoted.has(false) { expect @client.unfinished.is_empty() }
   @play(:failover(false))
 
   // A crash also calls off any power cut that's still to come.

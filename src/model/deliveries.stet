@@ -47,7 +47,7 @@ pub proof fn delivery_is_sound(
     prove before.peer == earlier.peer
     prove before.me.line.backings == earlier.me.line.backings or route.from is :t
     prove every number in before.me.line.backings { earlier.me.line.backings.has(number) }
-    prove before.me.line.is_flushed or not earlier.me.line.is_flushed
+    prove before.me.line.must_drain or not earlier.me.line.must_drain
     prove before.me.line.reports == earlier.me.line.reports
     drift_is_safe(earlier, before)
   }

@@ -66,7 +66,7 @@ proof fn going_down_is_sound(
   down_is_silent(now.network, from_peer(side))
   down_is_silent(now.network, from_tiebreaker(side))  // Its backings are lost too.
   prove later.me.inbox == Mail {} and not later.is_connected
-  prove later.me.line.backings.size == 0 and later.me.line.is_flushed
+  prove later.me.line.backings.size == 0 and later.me.line.must_drain
   prove later.me.machine == down.me.machine and later.peer.machine == down.peer.machine
   if down.is_sound() { drift_is_safe(down, later) }
 }
@@ -181,5 +181,5 @@ pub proof fn settings_are_ignored(now: Cluster, was: Cluster, log: [Entry]) {
     now.tiebreaker == was.tiebreaker,
     now.writes_made == was.writes_made
   require every side: Side { now.server(side).looks_like(was.server(side)) }
-  claim stays_sound(now, log, was, log, none)
+  claim stays_sound(now, log, was, log)
 }

@@ -200,7 +200,7 @@ proof fn posting_is_felt(
       near
     }
 
-  claim if is_reported(was, side, out) and near.is_flushed { near.backings.size == 0 }
+  claim if is_reported(was, side, out) and near.must_drain { near.backings.size == 0 }
 
   packets_join(was.packets(from_peer(side.other())), packets_for(out.to_peer), block)
   mail_is_posted(out.to_peer, block)
@@ -227,5 +227,5 @@ pub proof fn flush_is_sound(
     now.tiebreaker == was.tiebreaker,
     now.writes_made == was.writes_made
 
-  claim stays_sound(now, log, was, earlier, none)
+  claim stays_sound(now, log, was, earlier)
 }

@@ -41,7 +41,7 @@ spec fn World.keeps_votes(self) -> Bool {
     and (if line.known is some(known) {
       @is_honest(known)
     } else {
-      line.is_flushed and (line.reports.size == 0 or line.backings.size == 0)
+      line.must_drain and (line.reports.size == 0 or line.backings.size == 0)
     })
     and if number >= 0 {
       @flipped().entitlement() != number

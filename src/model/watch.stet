@@ -55,7 +55,7 @@ spec fn site_of(cluster: Cluster, side: Side, block: Block) -> Site {
       known: known_of(cluster.tiebreaker, side),
       has_vote: cluster.tiebreaker.vote?.side == side,
       backings: near.backings,
-      is_flushed: near.is_flushed,
+      must_drain: near.must_drain,
     },
   }
 }
@@ -143,18 +143,12 @@ pub spec fn Watch.finds_ready(
   }
 }
 
-// Whether a cluster that was sound still is. `discarded` is a server that was told to discard.
-pub spec fn stays_sound(
-  now: Cluster,
-  log: [Entry],
-  was: Cluster,
-  earlier: [Entry],
-  discarded: Side?,
-) -> Bool {
-  stays_sound_with(now, log, was, earlier, discarded, none)
+// Whether a cluster that was sound still is.
+pub spec fn stays_sound(now: Cluster, log: [Entry], was: Cluster, earlier: [Entry]) -> Bool {
+  stays_sound_with(now, log, was, earlier, none, none)
 }
 
-// The same, where a primary may have been given a write.
+// The same, where a server may have been told to discard its disk, or a primary given a write.
 pub spec fn stays_sound_with(
   now: Cluster,
   log: [Entry],

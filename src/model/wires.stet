@@ -56,7 +56,7 @@ pub spec data Wires {
   is_connected: Bool,
   reports: List<Report>,
   backings: List<Int>,
-  is_flushed: Bool,
+  must_drain: Bool,
 }
 
 pub spec fn wires(network: Network<Message>, side: Side, block: Block) -> Wires {
@@ -66,7 +66,7 @@ pub spec fn wires(network: Network<Message>, side: Side, block: Block) -> Wires 
     is_connected: network.is_connected(from_peer(side)),
     reports: reports_in(network.packets(from_tiebreaker(side).reversed())),
     backings: backings_in(rulings),
-    is_flushed: not network.is_connected(from_tiebreaker(side))
+    must_drain: not network.is_connected(from_tiebreaker(side))
       or rulings.last() is not some(:message(_)),
   }
 }
@@ -120,7 +120,7 @@ pub proof fn breaking_only_loses(
 spec fn Wires.has_lost_some_of(self, was: Wires) -> Bool {
   @reports.is_prefix_of(was.reports)
     and @backings.is_prefix_of(was.backings)
-    and (@is_flushed or not was.is_flushed)
+    and (@must_drain or not was.must_drain)
     and @inbox.is_start_of(was.inbox)
 }
 

@@ -16,7 +16,7 @@ pub spec data Line {
   known: Report? = none,       // The last one that it heard.
   has_vote: Bool = false,
   backings: List<Int> = [],  // The generations of the backings on their way to the server.
-  is_flushed: Bool = true,   // The server can't report until those are all gone.
+  must_drain: Bool = true,   // Those must all arrive or be lost before it can report.
 }
 
 pub spec data Site { machine: Machine, inbox: Mail, line: Line }
@@ -75,7 +75,7 @@ pub spec fn World.may_break_to(self, later: World) -> Bool {
 }
 
 pub spec fn World.crashed(self, wreck: Machine) -> World {
-  line = Line { ..@me.line, backings: [], is_flushed: true }
+  line = Line { ..@me.line, backings: [], must_drain: true }
   World { ..self, me: Site { machine: wreck, inbox: Mail {}, line }, is_connected: false }
 }
 
@@ -115,7 +115,7 @@ pub spec fn World.with_reports(self, first: [Report]) -> World {
 }
 
 pub spec fn World.allows_report(self) -> Bool {
-  not @me.line.is_flushed or @me.line.backings.size == 0
+  not @me.line.must_drain or @me.line.backings.size == 0
 }
 
 // Packets to and from the tiebreaker are lost or delivered, and it may vote and rule.
@@ -136,7 +136,7 @@ spec fn World.may_rule_on_me(self, later: World) -> Bool {
   (was, now) = (@me.line, later.me.line)
   (now.known == was.known or (now.known is some(heard) and was.reports.has(heard)))
     and (every report in now.reports { was.reports.has(report) })
-    and (now.is_flushed or not was.is_flushed or now.known is not none)
+    and (now.must_drain or not was.must_drain or now.known is not none)
     and (every number in now.backings {
       was.backings.has(number)
         or (now.known is some(known)
