@@ -228,6 +228,18 @@ test "each sample story ends with matching disks" with scenarios {
   )
 }
 
+const readme = embed "../README.md"
+
+test "the story in README.md runs as it's shown there" with scenarios {
+  page = readme.utf8_lossy()
+  samples = page.split_text("```\n").list()
+  expect samples[1].ends_with("tmp/main --blocks 4 play stories/cable.txt\n")
+  with_tool(() => {
+    (_, story) = stories.first_where(((name, _)) => name == "cable.txt") else panic("it's a sample")
+    expect run_command("--blocks 4 play", input: story) == CommandResult { stdout: samples[3] }
+  })
+}
+
 // The owner gave these. Each is a script on four blocks, unless its first line has other options,
 // or is the command line of a random run.
 const transcripts = embed "../transcripts/"
